@@ -1,0 +1,14 @@
+# Notes
+
+## Open questions about the spec
+- **Does the limit cover the simple form?** We take it to cover the problem and the vectors in its answer. The simple form, and the matrices on the way from it, may exceed it. Otherwise a determinant of 11 could never be had with entries up to 9, since a triangular form has to show the 11.
+- **What is a giveaway row?** We take it to be a row of zeros, a row with one nonzero entry, or a multiple of another row. One is allowed only where the rank or the shape forces it: rank 0 forces zeros, one column forces lone entries, and rank 1 forces multiples.
+- **What if a request isn't contradictory, but the limit is too tight for it?** No quick test tells all of those apart. The ones that a known bound rules out are refused, and for the rest the search gives up with a different failure.
+
+## Rules that must always hold
+1. The problem has exactly the size, rank, determinant, eigenvalues and number of solutions that I asked for.
+2. The answer that comes with it is exactly right, in whole numbers.
+3. No entry of the problem, or of a vector in its answer, is beyond my limit.
+4. Undoing the recorded steps gives me back the simple form.
+5. A request that contradicts itself is refused before anything is drawn, and one that some matrix meets is never called contradictory.
+6. No row gives the answer away, unless the rank or shape that I asked for forces it.

@@ -1,0 +1,3 @@
+// Draws small whole-number matrices and systems of equations, along with their exact answers.
+
+pub module
