@@ -1,0 +1,22 @@
+// What a caller asks for, and the reasons why no matrix could meet a request.
+
+pub data Request {
+  rows: Int,
+  // In a system, this is the number of unknowns.
+  columns: Int,
+  // Every entry is from -max_entry to max_entry.
+  max_entry: Int,
+  rank: Int? = none,
+}
+
+pub type Contradiction = size_below_one | limit_below_one | rank_out_of_range
+
+pub Contradiction is Shown {
+  fn text(self) -> Text {
+    match self {
+      :size_below_one => "a matrix needs at least one row and one column"
+      :limit_below_one => "max_entry has to be at least 1"
+      :rank_out_of_range => "the rank has to be from 0 to the smaller of the rows and the columns"
+    }
+  }
+}
