@@ -27,61 +27,65 @@ pub fn Matrix.of(take rows: List<Vector>) -> Matrix? {
   Matrix { rows, width }
 }
 
-// Returns the matrix that one step makes of this one.
-pub fn Matrix.after(self, step: Step) -> Matrix fails StepError {
+internal fn Matrix.zeros(height: Size, width: Size) -> Matrix {
+  Matrix { rows: List.filled(height, List.filled(width, 0)), width }
+}
+
+internal fn Matrix.set(edit self, row: Int, column: Int, entry: Int) { @rows[row][column] = entry }
+
+// Takes one step in place. If it fails, the matrix is left as it was.
+pub fn Matrix.take_step(edit self, step: Step) fails StepError {
   match step {
-    :rows(operation) => {
-      if not operation.is_valid(@rows.size) { fail :invalid_step }
-      Matrix { rows: rows_after(@rows, operation), width: @width }
-    }
-    :columns(operation) => {
-      if not operation.is_valid(@width) { fail :invalid_step }
-      Matrix { rows: @rows.map(row => entries_after(row, operation)), width: @width }
-    }
+    :rows(operation) if operation.is_valid(@rows.size) => change_rows(edit @rows, operation)
+    :columns(operation) if operation.is_valid(@width) => change_columns(edit @rows, operation)
+    else => fail :invalid_step
   }
 }
 
-// Takes the steps in order.
+// Returns what the steps make of this matrix, when they're taken in order.
 pub fn Matrix.apply(self, steps: [Step]) -> Matrix fails StepError {
   var matrix = self
-  for step in steps { matrix = matrix.after(step) }
+  for step in steps { matrix.take_step(step) }
   matrix
 }
 
-// Takes the inverse of each step, from the last to the first.
+// Returns what the steps' inverses make of this matrix, from the last to the first.
 pub fn Matrix.undo(self, steps: [Step]) -> Matrix fails StepError {
   var matrix = self
-  for step in reverse steps { matrix = matrix.after(step.inverse()) }
+  for step in reverse steps { matrix.take_step(step.inverse()) }
   matrix
 }
 
-fn rows_after(rows: [Vector], operation: Operation) -> List<Vector> fails StepError {
-  var changed = copy rows
+fn change_rows(edit rows: [Vector], operation: Operation) fails StepError {
   match operation {
-    :add(target, source, times) => for column, entry in rows[target] {
-      changed[target][column] = narrow(entry + i128(times) * rows[source][column])
-    }
-    :swap(first, second) => changed.swap(first, second)
-    :negate(target) => for column, entry in rows[target] {
-      changed[target][column] = narrow(-i128(entry))
-    }
+    :add(target, source, times) => rows[target] = plus_multiple(rows[target], rows[source], times)
+    :swap(first, second) => rows.swap(first, second)
+    :negate(target) => rows[target] = negated(rows[target])
   }
-
-  changed
 }
 
-fn entries_after(entries: [Int], operation: Operation) -> Vector fails StepError {
-  var changed = copy entries
+fn change_columns(edit rows: [Vector], operation: Operation) fails StepError {
   match operation {
     :add(target, source, times) => {
-      changed[target] = narrow(entries[target] + i128(times) * entries[source])
+      sum = plus_multiple(column_of(rows, target), column_of(rows, source), times)
+      set_column(edit rows, target, sum)
     }
-    :swap(first, second) => changed.swap(first, second)
-    :negate(target) => changed[target] = narrow(-i128(entries[target]))
+    :swap(first, second) => for edit row in rows { row.swap(first, second) }
+    :negate(target) => set_column(edit rows, target, negated(column_of(rows, target)))
   }
-
-  changed
 }
+
+fn column_of(rows: [Vector], column: Size) -> Vector { rows.map(row => row[column]) }
+
+fn set_column(edit rows: [Vector], column: Size, entries: [Int]) {
+  for row, entry in entries { rows[row][column] = entry }
+}
+
+fn plus_multiple(target: [Int], source: [Int], times: Int) -> Vector fails StepError {
+  List.filled_by(target.size, at => narrow(target[at] + i128(times) * source[at]))
+}
+
+fn negated(entries: [Int]) -> Vector fails StepError { entries.map(entry => narrow(-i128(entry))) }
 
 fn narrow(entry: i128) -> Int fails StepError { Int.of(entry) else fail :overflow }
 

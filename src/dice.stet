@@ -1,0 +1,32 @@
+// The small random numbers that a simple form is filled with.
+import random { Rng }
+
+// Numbers up to this are easy to work with by hand, so a generous limit doesn't bring larger ones.
+const largest_tidy = 5
+
+pub type Dice { rng: Rng, largest: Int, zero_chance: F64 }
+
+// Dense forms make the best problems, but only sparse ones fit a tight limit. So each attempt gets
+// dice of its own, and those of a later one may roll more zeros.
+pub fn Dice.new(take rng: Rng, max_entry: Int, attempt: Int) -> Dice {
+  largest = min(rng.between(if attempt == 0 { 3 } else { 1 }, largest_tidy), max_entry)
+  zero_chance = rng.float() * min(0.2 + F64(attempt) / 20.0, 1.0)
+  Dice { rng, largest, zero_chance }
+}
+
+pub fn Dice.sign(edit self) -> Int {
+  if @rng.below(2) == 0 { 1 } else { -1 }
+}
+
+pub fn Dice.nonzero(edit self) -> Int { @sign() * @rng.between(1, @largest) }
+
+pub fn Dice.entry(edit self) -> Int {
+  if @rng.chance(@zero_chance) { 0 } else { @nonzero() }
+}
+
+// Returns entries that aren't all zero, unless there are none.
+pub fn Dice.vector(edit self, size: Size) -> List<Int> {
+  var entries = List.filled_by(size, _ => @entry())
+  if size > 0 { entries[@rng.below(size)] = @nonzero() }
+  entries
+}
