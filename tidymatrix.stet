@@ -11,7 +11,7 @@ import ./src/matrix
 import ./src/plan { Plan }
 import ./src/request
 import ./src/scramble { scramble }
-import ./src/simple_form { reduced_form }
+import ./src/simple_form { SimpleForm }
 import ./src/step
 
 pub type Multiple = step.Multiple
@@ -51,7 +51,7 @@ pub fn draw_matrix(wanted: Request, seed: Int, max_attempts: Size = default_atte
   var rng = random.new(seed)
   for attempt in 0..max_attempts {
     var dice = Dice.new(random.new(rng.next()), plan.max_entry, attempt)
-    form = reduced_form(plan, edit dice)
+    form = SimpleForm.draw(plan, edit dice)
     found = scramble(plan, form, edit rng) else continue
     return Problem {
       matrix: found.matrix,

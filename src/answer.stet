@@ -1,8 +1,11 @@
 // What's known about a matrix because of how it was built.
+import big { Integer }
 import ./matrix { Vector }
 
 pub data Answer {
   rank: Int,
+  // This is none unless the matrix is square.
+  determinant: Integer?,
   // A basis of the vectors that the matrix sends to zero.
   null_space: List<Vector>,
 }

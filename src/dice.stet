@@ -14,6 +14,8 @@ pub fn Dice.new(take rng: Rng, max_entry: Int, attempt: Int) -> Dice {
   Dice { rng, largest, zero_chance }
 }
 
+pub fn Dice.below(edit self, count: Int) -> Int { @rng.below(count) }
+
 pub fn Dice.sign(edit self) -> Int {
   if @rng.below(2) == 0 { 1 } else { -1 }
 }
@@ -29,4 +31,9 @@ pub fn Dice.vector(edit self, size: Size) -> List<Int> {
   var entries = List.filled_by(size, _ => @entry())
   if size > 0 { entries[@rng.below(size)] = @nonzero() }
   entries
+}
+
+// Returns a number that's at most half as large as the modulus, with either sign.
+pub fn Dice.remainder_of(edit self, modulus: Int) -> Int {
+  @sign() * @rng.between(0, (modulus / 2).abs())
 }

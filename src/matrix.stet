@@ -33,6 +33,13 @@ internal fn Matrix.zeros(height: Size, width: Size) -> Matrix {
 
 internal fn Matrix.set(edit self, row: Int, column: Int, entry: Int) { @rows[row][column] = entry }
 
+// Whether every entry is from -limit to limit.
+pub fn Matrix.is_within(self, limit: Int) -> Bool { @rows.all(row => is_within(row, limit)) }
+
+pub fn is_within(entries: [Int], limit: Int) -> Bool {
+  entries.all(entry => i128(entry).abs() <= limit)
+}
+
 // Takes one step in place. If it fails, the matrix is left as it was.
 pub fn Matrix.take_step(edit self, step: Step) fails StepError {
   match step {

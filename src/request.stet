@@ -7,9 +7,16 @@ pub data Request {
   // Every entry is from -max_entry to max_entry.
   max_entry: Int,
   rank: Int? = none,
+  determinant: Int? = none,
 }
 
-pub type Contradiction = size_below_one | limit_below_one | rank_out_of_range
+pub type Contradiction =
+  | size_below_one
+  | limit_below_one
+  | rank_out_of_range
+  | not_square
+  | determinant_against_rank
+  | determinant_beyond_limit
 
 pub Contradiction is Shown {
   fn text(self) -> Text {
@@ -17,6 +24,9 @@ pub Contradiction is Shown {
       :size_below_one => "a matrix needs at least one row and one column"
       :limit_below_one => "max_entry has to be at least 1"
       :rank_out_of_range => "the rank has to be from 0 to the smaller of the rows and the columns"
+      :not_square => "only a square matrix has a determinant or eigenvalues"
+      :determinant_against_rank => "the determinant is 0 exactly when the rank isn't full"
+      :determinant_beyond_limit => "entries within max_entry can't make so large a determinant"
     }
   }
 }

@@ -1,4 +1,5 @@
 // Draws a matrix that's so simple that its answer can be read off.
+import big { Integer }
 import ./answer { Answer }
 import ./dice { Dice }
 import ./matrix { Matrix, Vector }
@@ -6,8 +7,12 @@ import ./plan { Plan }
 
 pub data SimpleForm { matrix: Matrix, answer: Answer }
 
+pub fn SimpleForm.draw(plan: Plan, edit dice: Dice) -> SimpleForm {
+  if plan.is_invertible() { hermite_form(plan, edit dice) } else { reduced_form(plan, edit dice) }
+}
+
 // Draws a reduced row echelon form, whose pivots are in its first columns.
-pub fn reduced_form(plan: Plan, edit dice: Dice) -> SimpleForm {
+fn reduced_form(plan: Plan, edit dice: Dice) -> SimpleForm {
   var matrix = Matrix.zeros(plan.rows, plan.columns), null_space = List<Vector>()
   for pivot in 0..plan.rank { matrix.set(pivot, pivot, 1) }
 
@@ -22,5 +27,36 @@ pub fn reduced_form(plan: Plan, edit dice: Dice) -> SimpleForm {
     null_space.push(vector)
   }
 
-  SimpleForm { matrix, answer: Answer { rank: plan.rank, null_space } }
+  determinant = if plan.rows == plan.columns { some(Integer.from_int(0)) } else { none }
+  SimpleForm { matrix, answer: Answer { rank: plan.rank, determinant, null_space } }
+}
+
+// Draws a triangular form whose diagonal multiplies to the determinant. Above each pivot are
+// remainders of it. Without those, row steps would leave its whole column a multiple of the pivot.
+fn hermite_form(plan: Plan, edit dice: Dice) -> SimpleForm {
+  determinant = plan.determinant else dice.nonzero() * (1 + dice.below(2))
+  var matrix = Matrix.zeros(plan.rows, plan.columns)
+  for column, pivot in factors(determinant, plan.rows, edit dice) {
+    matrix.set(column, column, pivot)
+    for row in 0..column { matrix.set(row, column, dice.remainder_of(pivot)) }
+  }
+
+  answer = Answer { rank: plan.rank, determinant: Integer.from_int(determinant), null_space: [] }
+  SimpleForm { matrix, answer }
+}
+
+// Splits a nonzero number into `count` factors. Only its two-digit divisors are shared out, and the
+// last factor keeps the rest.
+fn factors(number: Int, count: Size, edit dice: Dice) -> List<Int> {
+  var shares = List.filled(count - 1, 1), rest = number
+  for divisor in 2..100 {
+    while rest % divisor == 0 {
+      at = dice.below(count)
+      if at == shares.size or shares[at] > (rest / divisor).abs() { break }
+      shares[at] *= divisor
+      rest /= divisor
+    }
+  }
+
+  shares + [rest]
 }

@@ -13,6 +13,7 @@ fn check_matrix(request: Request, rows: [Vector], answer: Answer) {
   expect rows.size == request.rows
   check_vectors(request, rows)
   check_rank(request, rows, answer)
+  check_determinant(request, rows, answer)
   check_no_giveaways(rows, answer.rank)
 }
 
@@ -28,6 +29,16 @@ fn check_rank(request: Request, rows: [Vector], answer: Answer) {
   expect request.rank is none or request.rank == answer.rank
   expect answer.null_space.size == request.columns - answer.rank
   check_basis(request, rows, answer.null_space, stretch: 0)
+}
+
+fn check_determinant(request: Request, rows: [Vector], answer: Answer) {
+  if request.rows == request.columns {
+    expect answer.determinant == oracle.determinant_of(rows)
+  } else {
+    expect answer.determinant is none
+  }
+
+  if request.determinant is some(asked) { expect answer.determinant == Integer.from_int(asked) }
 }
 
 // The vectors are independent, and the matrix stretches each of them by this factor.

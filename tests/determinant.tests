@@ -1,0 +1,27 @@
+import tidymatrix { Request, draw_matrix }
+import ./rules { check_problem }
+
+fn check_determinant(size: Int, max_entry: Int, determinant: Int) {
+  request = Request { rows: size, columns: size, max_entry, determinant }
+  check_problem(request, draw_matrix(request, seed: determinant))
+}
+
+test "every classroom determinant can be had, even a prime beyond the limit" {
+  size = each(2..=5)
+  for determinant in -60..=60 { check_determinant(size, max_entry: 9, determinant) }
+}
+
+test "a single entry is its own determinant" {
+  check_determinant(1, max_entry: 9, determinant: each(-9, 0, 4))
+}
+
+test "the largest determinant that a limit allows can be had" {
+  check_determinant(2, max_entry: 1, determinant: 2)
+  check_determinant(2, max_entry: 9, determinant: -162)
+  check_determinant(3, max_entry: 2, determinant: 32)
+}
+
+test "the ends of Int's range don't overflow" {
+  determinant = each(Int.min_value(), Int.max_value())
+  check_determinant(each(2, 4), max_entry: each(10_000_000_000, Int.max_value()), determinant)
+}
