@@ -9,3 +9,11 @@ pub data Answer {
   // A basis of the vectors that the matrix sends to zero.
   null_space: List<Vector>,
 }
+
+pub data Eigenspace {
+  value: Int,
+  // How many times the value is a root of the characteristic polynomial.
+  multiplicity: Int,
+  // A basis of the vectors that the matrix stretches by the value.
+  vectors: List<Vector>,
+}

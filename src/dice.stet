@@ -4,14 +4,17 @@ import random { Rng }
 // Numbers up to this are easy to work with by hand, so a generous limit doesn't bring larger ones.
 const largest_tidy = 5
 
-pub type Dice { rng: Rng, largest: Int, zero_chance: F64 }
+pub type Dice { rng: Rng, largest: Int, zero_chance: F64, coupling_chance: F64 }
 
 // Dense forms make the best problems, but only sparse ones fit a tight limit. So each attempt gets
 // dice of its own, and those of a later one may roll more zeros.
 pub fn Dice.new(take rng: Rng, max_entry: Int, attempt: Int) -> Dice {
   largest = min(rng.between(if attempt == 0 { 3 } else { 1 }, largest_tidy), max_entry)
   zero_chance = rng.float() * min(0.2 + F64(attempt) / 20.0, 1.0)
-  Dice { rng, largest, zero_chance }
+
+  // Likewise, a diagonal form has the simplest eigenvectors, so it's tried first.
+  coupling_chance = rng.float().powi(2) * min(F64(attempt) / 20.0, 1.0)
+  Dice { rng, largest, zero_chance, coupling_chance }
 }
 
 pub fn Dice.below(edit self, count: Int) -> Int { @rng.below(count) }
@@ -37,3 +40,10 @@ pub fn Dice.vector(edit self, size: Size) -> List<Int> {
 pub fn Dice.remainder_of(edit self, modulus: Int) -> Int {
   @sign() * @rng.between(0, (modulus / 2).abs())
 }
+
+// Returns an entry to join two eigenvalues that are `gap` apart.
+pub fn Dice.coupling(edit self, gap: Int) -> Int {
+  if @rng.chance(@coupling_chance) { @remainder_of(gap) } else { 0 }
+}
+
+pub fn Dice.shuffled<T: Copy>(edit self, items: [T]) -> List<T> { @rng.sample(items, items.size) }

@@ -40,6 +40,13 @@ pub fn is_within(entries: [Int], limit: Int) -> Bool {
   entries.all(entry => i128(entry).abs() <= limit)
 }
 
+// Multiplies a vector by the start of a row. Returns none if that overflows.
+internal fn checked_dot(row: [Int], vector: [Int]) -> i128? {
+  var sum: i128 = 0
+  for at, entry in vector { sum = try sum.checked_add(i128(row[at]) * entry) }
+  sum
+}
+
 // Takes one step in place. If it fails, the matrix is left as it was.
 pub fn Matrix.take_step(edit self, step: Step) fails StepError {
   match step {
