@@ -14,6 +14,8 @@ import ./src/scramble { scramble }
 import ./src/simple_form { SimpleForm }
 import ./src/step
 
+pub type Eigenspace = answer.Eigenspace
+
 pub type Multiple = step.Multiple
 
 pub type Request = request.Request
@@ -55,7 +57,7 @@ pub fn draw_matrix(wanted: Request, seed: Int, max_attempts: Size = default_atte
     found = scramble(plan, form, edit rng) else continue
     return Problem {
       matrix: found.matrix,
-      answer: found.answer,
+      answer: found.answer(),
       simple_form: form.matrix,
       steps: found.steps,
     }

@@ -8,6 +8,8 @@ pub data Answer {
   determinant: Integer?,
   // A basis of the vectors that the matrix sends to zero.
   null_space: List<Vector>,
+  // These go from the least eigenvalue up. There are none unless eigenvalues were asked for.
+  eigenspaces: List<Eigenspace> = [],
 }
 
 pub data Eigenspace {

@@ -24,6 +24,12 @@ pub fn Operation.inverse(self) -> Operation {
   if self is :add(target, source, times) { :add(target, source, -times) } else { self }
 }
 
+// If this multiplies the rows by E, its counterpart multiplies the columns by the inverse of E.
+// Together they leave the eigenvalues as they were.
+internal fn Operation.counterpart(self) -> Operation {
+  if self is :add(target, source, times) { :add(source, target, -times) } else { self }
+}
+
 // Returns the step that undoes this one.
 pub fn Step.inverse(self) -> Step {
   match self {

@@ -1,0 +1,117 @@
+// A matrix partway through its scrambling, along with the steps that led to it.
+import ./answer { Answer }
+import ./matrix { Matrix, Vector }
+import ./simple_form { SimpleForm }
+import ./step { Multiple, Operation, Step }
+
+pub type Draft {
+  pub readonly matrix: Matrix,
+  pub readonly steps: List<Step>,
+  max_entry: Int,
+  first_answer: Answer,
+  // The eigenvectors as they are now, one to a column, in the order that the answer has them.
+  eigenvectors: Matrix,
+}
+
+pub fn Draft.new(form: SimpleForm, max_entry: Int) -> Draft {
+  vectors = form.answer.eigenspaces.flat_map(space => space.vectors)
+  var eigenvectors = Matrix.zeros(form.matrix.rows.size, vectors.size)
+  for column, vector in vectors {
+    for row, entry in vector { eigenvectors.set(row, column, entry) }
+  }
+
+  Draft { matrix: form.matrix, steps: [], max_entry, first_answer: form.answer, eigenvectors }
+}
+
+pub fn Draft.keeps_eigenvalues(self) -> Bool { @eigenvectors.width > 0 }
+
+pub fn Draft.is_within_limit(self) -> Bool {
+  @matrix.is_within(@max_entry) and @eigenvectors.is_within(@max_entry)
+}
+
+// A move is a row step, followed by the column step that restores the eigenvalues if those matter.
+// If an entry would overflow, this changes nothing and returns false.
+pub fn Draft.make_move(edit self, operation: Operation) -> Bool {
+  steps_before = @steps.size
+  @take_steps_of(operation) catch error {
+    if error is :invalid_step { panic("a move names different rows of the matrix") }
+    @rewind_to(steps_before)
+    return false
+  }
+
+  true
+}
+
+// Makes an addition if `accepts` likes how far beyond the limit things are, before and after it.
+pub fn Draft.try_addition(
+  edit self,
+  target: Size,
+  source: Size,
+  times: Multiple,
+  accepts: fn(F64, F64) -> Bool,
+) -> Bool {
+  addition = Operation.add(target, source, times)
+  steps_before = @steps.size
+  excess_before = @excess_around(target, source)
+  if not @make_move(addition) { return false }
+  if accepts(excess_before, @excess_around(target, source)) { return true }
+
+  @rewind_to(steps_before)
+  take_back(edit @eigenvectors, :rows(addition))
+  false
+}
+
+// Returns the answer for the matrix as it is now. Row steps alone leave all of it unchanged.
+pub fn Draft.answer(self) -> Answer {
+  var answer = @first_answer, column = 0
+  for edit space in answer.eigenspaces {
+    for edit vector in space.vectors {
+      vector = with_positive_lead(@eigenvectors.rows.map(row => row[column]))
+      column += 1
+    }
+
+    if space.value == 0 { answer.null_space = space.vectors }
+  }
+
+  answer
+}
+
+fn with_positive_lead(vector: [Int]) -> Vector {
+  lead = vector.first_where(entry => entry != 0) else panic("an eigenvector isn't zero")
+  vector.map(entry => entry * lead.sign())
+}
+
+fn Draft.take_steps_of(edit self, operation: Operation) {
+  @record(:rows(operation))
+  if @keeps_eigenvalues() { @record(:columns(operation.counterpart())) }
+  @eigenvectors.take_step(:rows(operation))
+}
+
+fn Draft.record(edit self, step: Step) {
+  @matrix.take_step(step)
+  @steps.push(step)
+}
+
+fn Draft.rewind_to(edit self, step_count: Size) {
+  while @steps.size > step_count and @steps.pop() is some(step) { take_back(edit @matrix, step) }
+}
+
+fn take_back(edit matrix: Matrix, step: Step) {
+  matrix.take_step(step.inverse()) catch _ { panic("a step that was taken can be undone") }
+}
+
+// Measures how far the entries that an addition changes are beyond the limit. It's 0 if none is.
+fn Draft.excess_around(self, target: Size, source: Size) -> F64 {
+  var sum = 0.0
+  for entry in @matrix.rows[target] { sum += @excess(entry) }
+  if @keeps_eigenvalues() {
+    for entry in @eigenvectors.rows[target] { sum += @excess(entry) }
+    for at, row in @matrix.rows {
+      if at != target { sum += @excess(row[source]) }
+    }
+  }
+
+  sum
+}
+
+fn Draft.excess(self, entry: Int) -> F64 { F64(max(i128(entry).abs() - @max_entry, 0)).powi(2) }

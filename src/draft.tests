@@ -1,0 +1,34 @@
+import big { Integer }
+import ./answer { Eigenspace }
+import ./matrix { matrix_of }
+
+fn diagonal(first: Int, second: Int, max_entry: Int) -> Draft {
+  eigenspaces: List<Eigenspace> = [
+    Eigenspace { value: first, multiplicity: 1, vectors: [[1, 0]] },
+    Eigenspace { value: second, multiplicity: 1, vectors: [[0, 1]] },
+  ]
+
+  determinant = Integer.from_int(first).mul_int(second)
+  answer = Answer { rank: 2, determinant, null_space: [], eigenspaces }
+  Draft.new(SimpleForm { matrix: matrix_of([[first, 0], [0, second]]), answer }, max_entry)
+}
+
+test "a move keeps the eigenvalues, and carries the eigenvectors along" {
+  var draft = diagonal(2, 5, max_entry: 9)
+  expect draft.make_move(:add(0, 1, -2))
+  expect draft.steps == [:rows(:add(0, 1, -2)), :columns(:add(1, 0, 2))]
+  expect draft.matrix.rows == [[2, -6], [0, 5]]
+  expect draft.answer().eigenspaces.map(space => space.vectors) == [[[1, 0]], [[2, -1]]]
+}
+
+test "an addition that's turned down leaves no trace" {
+  var draft = diagonal(2, 5, max_entry: 5)
+  expect not draft.try_addition(0, 1, -2, (_, after) => after == 0.0)
+  expect draft == diagonal(2, 5, max_entry: 5)
+}
+
+test "a move that overflows halfway leaves no trace" {
+  var draft = diagonal(Int.max_value(), 1, max_entry: 9)
+  expect not draft.make_move(:add(0, 1, 2))
+  expect draft == diagonal(Int.max_value(), 1, max_entry: 9)
+}
