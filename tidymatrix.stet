@@ -53,7 +53,7 @@ pub fn draw_matrix(wanted: Request, seed: Int, max_attempts: Size = default_atte
   var rng = random.new(seed)
   for attempt in 0..max_attempts {
     var dice = Dice.new(random.new(rng.next()), plan.max_entry, attempt)
-    form = SimpleForm.draw(plan, edit dice)
+    form = SimpleForm.draw(plan, edit dice) else continue
     found = scramble(plan, form, edit rng) else continue
     return Problem {
       matrix: found.matrix,

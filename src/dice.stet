@@ -37,13 +37,22 @@ pub fn Dice.vector(edit self, size: Size) -> List<Int> {
 }
 
 // Returns a number that's at most half as large as the modulus, with either sign.
-pub fn Dice.remainder_of(edit self, modulus: Int) -> Int {
-  @sign() * @rng.between(0, (modulus / 2).abs())
+pub fn Dice.remainder_of(edit self, modulus: i128) -> Int {
+  half = Int(modulus.abs() / 2)
+  if half == 0 { 0 } else { @sign() * (@rng.below(half) + @rng.below(2)) }
 }
 
 // Returns an entry to join two eigenvalues that are `gap` apart.
-pub fn Dice.coupling(edit self, gap: Int) -> Int {
-  if @rng.chance(@coupling_chance) { @remainder_of(gap) } else { 0 }
+pub fn Dice.coupling(edit self, gap: i128) -> Int {
+  if not @rng.chance(@coupling_chance) { return 0 }
+
+  // A simple fraction of the gap keeps the eigenvectors small.
+  parts = @rng.between(2, largest_tidy)
+  if gap % parts == 0 and @rng.below(2) == 0 {
+    @sign() * Int(gap / parts)
+  } else {
+    @remainder_of(gap)
+  }
 }
 
 pub fn Dice.shuffled<T: Copy>(edit self, items: [T]) -> List<T> { @rng.sample(items, items.size) }

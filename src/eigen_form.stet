@@ -45,7 +45,7 @@ fn triangle(order: [Eigenvalue], edit dice: Dice) -> Matrix {
       // Blocks alone aren't enough. Steps from a diagonal of 5 and -5 can only put multiples of 10
       // beside it, and so never reach [[3, 4], [4, -3]].
       for row in 0..start {
-        gap = eigenvalue.value.saturating_sub(matrix.rows[row][row])
+        gap = i128(eigenvalue.value) - matrix.rows[row][row]
         matrix.set(row, column, dice.coupling(gap))
       }
     }
@@ -66,9 +66,10 @@ fn eigenvector(matrix: Matrix, start: Int, column: Int) -> Vector? {
     numerator = try Multiple.of(try checked_dot(matrix.rows[row], vector))
     if numerator == 0 { continue }
 
-    denominator = try Multiple.of(i128(value) - matrix.rows[row][row])
-    common = numerator.gcd(denominator)
-    for edit entry in vector { entry = try entry.checked_mul(denominator / common) }
+    denominator = i128(value) - matrix.rows[row][row]
+    common = numerator.gcd(Int(denominator % numerator))
+    scale = try Int.of(denominator / common)
+    for edit entry in vector { entry = try entry.checked_mul(scale) }
     vector[row] = numerator / common
   }
 

@@ -6,6 +6,13 @@ pub fn rank_of(rows: [List<Int>]) -> Int { eliminate(widened(rows)).rank }
 
 pub fn determinant_of(rows: [List<Int>]) -> Integer { eliminate(widened(rows)).determinant }
 
+// Eliminates on the matrix minus `shift` times the identity.
+pub fn shifted(rows: [List<Int>], shift: Int) -> Elimination {
+  var entries = widened(rows)
+  for at in 0..rows.size { entries[at][at] = entries[at][at].sub_int(shift) }
+  eliminate(entries)
+}
+
 // Multiplies a vector by the matrix's first columns, as many as the vector has entries.
 pub fn product(rows: [List<Int>], vector: [Int]) -> List<Integer> {
   widened(rows).map(row => {
@@ -20,7 +27,7 @@ fn widened(rows: [List<Int>]) -> List<List<Integer>> {
 }
 
 // The determinant only means something for a square matrix.
-data Elimination { rank: Int, determinant: Integer }
+pub data Elimination { rank: Int, determinant: Integer }
 
 // Bareiss's method, in which every division is exact.
 fn eliminate(take rows: List<List<Integer>>) -> Elimination {

@@ -2,6 +2,7 @@
 // random.
 import big { Integer }
 import ./request { Contradiction, Request }
+import ./spectrum { product_of }
 
 // Drawing takes a Plan, and only this module can make one.
 pub type Plan {
@@ -10,26 +11,63 @@ pub type Plan {
   pub readonly max_entry: Int,
   pub readonly rank: Int,
   pub readonly determinant: Int?,
+  pub readonly eigenvalues: List<Int>?,
 }
 
 pub fn Plan.of(request: Request) -> Plan fails Contradiction {
-  Request { rows, columns, max_entry, .. } = request
-  if rows < 1 or columns < 1 { fail :size_below_one }
-  if max_entry < 1 { fail :limit_below_one }
+  Request { rows, columns, max_entry, determinant, eigenvalues, .. } = request
+  check_shape(request)
+  ranks = allowed_ranks(request)
+  if eigenvalues is some(values) {
+    if determinant is some(asked) and product_of(values) != Integer.from_int(asked) {
+      fail :eigenvalues_against_determinant
+    }
 
-  if request.rank is some(asked) and not (0 <= asked <= min(rows, columns)) {
+    if are_eigenvalues_too_large(values, max_entry) { fail :eigenvalues_beyond_limit }
+  }
+
+  if determinant is some(asked) and is_determinant_too_large(asked, rows, max_entry) {
+    fail :determinant_beyond_limit
+  }
+
+  // The lowest rank gives 0 a full set of eigenvectors, but with no other value that's all zeros.
+  is_low_better = eigenvalues is some(values) and values.any(value => value != 0)
+  rank = if is_low_better { ranks.low } else { ranks.high }
+  Plan { rows, columns, max_entry, rank, determinant, eigenvalues }
+}
+
+fn check_shape(request: Request) fails Contradiction {
+  Request { rows, columns, .. } = request
+  if rows < 1 or columns < 1 { fail :size_below_one }
+  if request.max_entry < 1 { fail :limit_below_one }
+  if request.rank is some(rank) and not (0 <= rank <= min(rows, columns)) {
     fail :rank_out_of_range
   }
 
+  needs_square = request.determinant is not none or request.eigenvalues is not none
+  if needs_square and rows != columns { fail :not_square }
+  if request.eigenvalues is some(values) and values.size != rows { fail :eigenvalues_against_size }
+}
+
+fn allowed_ranks(request: Request) -> Ranks fails Contradiction {
+  Request { rows, columns, .. } = request
   var ranks = Ranks { low: request.rank else 0, high: request.rank else min(rows, columns) }
   if request.determinant is some(determinant) {
-    if rows != columns { fail :not_square }
     allowed = if determinant == 0 { ranks.between(0, rows - 1) } else { ranks.between(rows, rows) }
     ranks = allowed else fail :determinant_against_rank
-    if is_determinant_too_large(determinant, rows, max_entry) { fail :determinant_beyond_limit }
   }
 
-  Plan { rows, columns, max_entry, rank: ranks.high, determinant: request.determinant }
+  if request.eigenvalues is some(values) {
+    zeros = values.count(value => value == 0)
+    if request.determinant is some(determinant) and (determinant == 0) != (zeros > 0) {
+      fail :eigenvalues_against_determinant
+    }
+
+    // The rank drops by one for each eigenvector of 0, which has from one to its multiplicity.
+    ranks = ranks.between(rows - zeros, rows - min(zeros, 1)) else fail :eigenvalues_against_rank
+  }
+
+  ranks
 }
 
 // Whether the matrix is square, and has full rank.
@@ -48,6 +86,19 @@ fn Ranks.between(self, low: Int, high: Int) -> Ranks? {
 fn is_determinant_too_large(determinant: Int, size: Int, max_entry: Int) -> Bool {
   // The bound is past every Int by 64 rows, so a higher power would only cost time.
   squared(determinant).compare(squared(max_entry).mul_int(size).pow(min(size, 64))) > 0
+}
+
+// Eigenvalues add up to the diagonal's sum. By Schur's bound, their squares add up to no more than
+// the entries' squares do.
+fn are_eigenvalues_too_large(values: [Int], max_entry: Int) -> Bool {
+  var sum = Integer.from_int(0), squares = Integer.from_int(0)
+  for value in values {
+    sum = sum.add_int(value)
+    squares = squares.add(squared(value))
+  }
+
+  bound = Integer.from_int(max_entry).mul_int(values.size)
+  sum.abs().compare(bound) > 0 or squares.compare(bound.pow(2)) > 0
 }
 
 fn squared(number: Int) -> Integer { Integer.from_int(number).pow(2) }

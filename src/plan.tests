@@ -26,3 +26,26 @@ test "a determinant is refused just past the largest that the limit allows" {
   too_large = each(163, -163, Int.min_value())
   expect Plan.of(Request { ..square(2), determinant: too_large }) fails :determinant_beyond_limit
 }
+
+test "eigenvalues have to agree with the size, the rank and the determinant" {
+  request = Request { ..square(3), eigenvalues: [1, 2, 3] }
+  expect Plan.of(Request { ..request, rank: 3, determinant: 6 }).rank == 3
+  expect Plan.of(Request { ..request, columns: 4 }) fails :not_square
+  expect Plan.of(Request { ..request, eigenvalues: [] }) fails :eigenvalues_against_size
+  expect Plan.of(Request { ..request, rank: 2 }) fails :eigenvalues_against_rank
+  determinant = each(0, -6)
+  expect Plan.of(Request { ..request, determinant }) fails :eigenvalues_against_determinant
+}
+
+test "zero eigenvalues leave a range of ranks" {
+  request = Request { ..square(3), eigenvalues: [0, 0, 3] }
+  expect Plan.of(request).rank == 1
+  expect Plan.of(Request { ..request, rank: 2 }).rank == 2
+  expect Plan.of(Request { ..request, rank: each(0, 3) }) fails :eigenvalues_against_rank
+}
+
+test "eigenvalues are refused if their sum or their squares are too large" {
+  expect Plan.of(Request { ..square(2), eigenvalues: [18, 0] }).rank == 1
+  expect Plan.of(Request { ..square(2), eigenvalues: [10, 9] }) fails :eigenvalues_beyond_limit
+  expect Plan.of(Request { ..square(2), eigenvalues: [13, -13] }) fails :eigenvalues_beyond_limit
+}

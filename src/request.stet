@@ -8,6 +8,8 @@ pub data Request {
   max_entry: Int,
   rank: Int? = none,
   determinant: Int? = none,
+  // All of them, in any order, with each repeated as often as it occurs.
+  eigenvalues: List<Int>? = none,
 }
 
 pub type Contradiction =
@@ -17,6 +19,10 @@ pub type Contradiction =
   | not_square
   | determinant_against_rank
   | determinant_beyond_limit
+  | eigenvalues_against_size
+  | eigenvalues_against_rank
+  | eigenvalues_against_determinant
+  | eigenvalues_beyond_limit
 
 pub Contradiction is Shown {
   fn text(self) -> Text {
@@ -27,6 +33,10 @@ pub Contradiction is Shown {
       :not_square => "only a square matrix has a determinant or eigenvalues"
       :determinant_against_rank => "the determinant is 0 exactly when the rank isn't full"
       :determinant_beyond_limit => "entries within max_entry can't make so large a determinant"
+      :eigenvalues_against_size => "there have to be as many eigenvalues as rows, counting repeats"
+      :eigenvalues_against_rank => "the rank doesn't fit the number of eigenvalues that are 0"
+      :eigenvalues_against_determinant => "the eigenvalues have to multiply to the determinant"
+      :eigenvalues_beyond_limit => "entries within max_entry can't make such large eigenvalues"
     }
   }
 }

@@ -2,13 +2,24 @@
 import big { Integer }
 import ./answer { Answer }
 import ./dice { Dice }
+import ./eigen_form { EigenForm }
 import ./matrix { Matrix, Vector }
 import ./plan { Plan }
+import ./spectrum { product_of, spectrum_of }
 
 pub data SimpleForm { matrix: Matrix, answer: Answer }
 
-pub fn SimpleForm.draw(plan: Plan, edit dice: Dice) -> SimpleForm {
+// Returns none if the form that it drew has an answer that's too large for an Int.
+pub fn SimpleForm.draw(plan: Plan, edit dice: Dice) -> SimpleForm? {
+  if plan.eigenvalues is some(values) { return eigen_form(values, plan.rank, edit dice) }
   if plan.is_invertible() { hermite_form(plan, edit dice) } else { reduced_form(plan, edit dice) }
+}
+
+fn eigen_form(values: [Int], rank: Int, edit dice: Dice) -> SimpleForm? {
+  EigenForm { matrix, eigenspaces } = try EigenForm.draw(spectrum_of(values, rank), edit dice)
+  null_space = eigenspaces.first_where(space => space.value == 0)?.vectors else []
+  answer = Answer { rank, determinant: product_of(values), null_space, eigenspaces }
+  SimpleForm { matrix, answer }
 }
 
 // Draws a reduced row echelon form, whose pivots are in its first columns.

@@ -1,4 +1,5 @@
 // The different eigenvalues of a matrix, and how many eigenvectors each has.
+import big { Integer }
 
 pub data Eigenvalue { value: Int, multiplicity: Int, vector_count: Int }
   where 1 <= vector_count <= multiplicity
@@ -21,4 +22,11 @@ pub fn spectrum_of(values: [Int], rank: Int) -> List<Eigenvalue> {
 
     Eigenvalue { value, multiplicity, vector_count }
   })
+}
+
+// This is the determinant, which outgrows an Int as early as the eigenvalues 1 to 21.
+pub fn product_of(values: [Int]) -> Integer {
+  var product = Integer.from_int(1)
+  for value in values { product = product.mul_int(value) }
+  product
 }

@@ -14,6 +14,7 @@ fn check_matrix(request: Request, rows: [Vector], answer: Answer) {
   check_vectors(request, rows)
   check_rank(request, rows, answer)
   check_determinant(request, rows, answer)
+  check_eigenvalues(request, rows, answer)
   check_no_giveaways(rows, answer.rank)
 }
 
@@ -39,6 +40,26 @@ fn check_determinant(request: Request, rows: [Vector], answer: Answer) {
   }
 
   if request.determinant is some(asked) { expect answer.determinant == Integer.from_int(asked) }
+}
+
+fn check_eigenvalues(request: Request, rows: [Vector], answer: Answer) {
+  values = answer.eigenspaces.flat_map(space => List.filled(space.multiplicity, space.value))
+  expect values == (request.eigenvalues else []).sorted()
+
+  // Two monic polynomials of degree n are the same if they agree in n places.
+  for shift in 0..values.size {
+    var product = Integer.from_int(1)
+    for value in values {
+      product = product.mul(Integer.from_int(value).sub_int(shift))
+    }
+
+    expect oracle.shifted(rows, shift).determinant == product
+  }
+
+  for space in answer.eigenspaces {
+    expect space.vectors.size == rows.size - oracle.shifted(rows, space.value).rank
+    check_basis(request, rows, space.vectors, stretch: space.value)
+  }
 }
 
 // The vectors are independent, and the matrix stretches each of them by this factor.
