@@ -7,8 +7,10 @@ pub module
 import random
 import ./src/answer
 import ./src/dice { Dice }
+import ./src/draft { Draft }
 import ./src/matrix
 import ./src/plan { Plan }
+import ./src/problem
 import ./src/request
 import ./src/scramble { scramble }
 import ./src/simple_form { SimpleForm }
@@ -20,20 +22,15 @@ pub type Multiple = step.Multiple
 
 pub type Request = request.Request
 pub type Contradiction = request.Contradiction
+pub type Solutions = request.Solutions
+pub type Problem = problem.Problem
+pub type System = problem.System
 pub type Answer = answer.Answer
 pub type Matrix = matrix.Matrix
 pub type Vector = matrix.Vector
 pub type StepError = matrix.StepError
 pub type Step = step.Step
 pub type Operation = step.Operation
-
-pub data Problem {
-  matrix: Matrix,
-  answer: Answer,
-  simple_form: Matrix,
-  // These lead from the simple form to the matrix.
-  steps: List<Step>,
-}
 
 // The search gave up. The request has no known contradiction, but its limit leaves little room.
 pub data NotFound { attempts: Size }
@@ -49,18 +46,39 @@ pub const default_attempts = 2_000
 // Draws a matrix that meets the request. The same request and seed give the same problem.
 pub fn draw_matrix(wanted: Request, seed: Int, max_attempts: Size = default_attempts) -> Problem
     fails Contradiction | NotFound {
-  plan = Plan.of(wanted)
+  (form, draft) = search(Plan.of(wanted), seed, max_attempts)
+  Problem {
+    matrix: draft.matrix,
+    answer: draft.answer(),
+    simple_form: form.matrix,
+    steps: draft.steps,
+  }
+}
+
+// Draws a system whose coefficients meet the request, and which has that many solutions.
+pub fn draw_system(
+  wanted: Request,
+  solutions: Solutions,
+  seed: Int,
+  max_attempts: Size = default_attempts,
+) -> System fails Contradiction | NotFound {
+  (form, draft) = search(Plan.of(wanted, solutions), seed, max_attempts)
+  System {
+    augmented: draft.matrix,
+    solution: draft.solution(),
+    answer: draft.answer(),
+    simple_form: form.matrix,
+    steps: draft.steps,
+  }
+}
+
+// Draws simple forms until one of them can be hidden within the limit.
+fn search(plan: Plan, seed: Int, max_attempts: Size) -> (SimpleForm, Draft) fails NotFound {
   var rng = random.new(seed)
   for attempt in 0..max_attempts {
     var dice = Dice.new(random.new(rng.next()), plan.max_entry, attempt)
     form = SimpleForm.draw(plan, edit dice) else continue
-    found = scramble(plan, form, edit rng) else continue
-    return Problem {
-      matrix: found.matrix,
-      answer: found.answer(),
-      simple_form: form.matrix,
-      steps: found.steps,
-    }
+    if scramble(plan, form, edit rng) is some(draft) { return (form, draft) }
   }
 
   fail NotFound { attempts: max_attempts }

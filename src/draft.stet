@@ -9,24 +9,34 @@ pub type Draft {
   pub readonly steps: List<Step>,
   max_entry: Int,
   first_answer: Answer,
-  // The eigenvectors as they are now, one to a column, in the order that the answer has them.
-  eigenvectors: Matrix,
+  first_solution: Vector?,
+  // Column steps change the answer's vectors. If there will be any, this has a column for each
+  // eigenvector, in the answer's order, and then one for the solution.
+  carried: Matrix,
 }
 
 pub fn Draft.new(form: SimpleForm, max_entry: Int) -> Draft {
-  vectors = form.answer.eigenspaces.flat_map(space => space.vectors)
-  var eigenvectors = Matrix.zeros(form.matrix.rows.size, vectors.size)
+  var vectors = form.answer.eigenspaces.flat_map(space => space.vectors)
+  if not vectors.is_empty() and form.solution is some(solution) { vectors.push(solution) }
+  var carried = Matrix.zeros(form.matrix.rows.size, vectors.size)
   for column, vector in vectors {
-    for row, entry in vector { eigenvectors.set(row, column, entry) }
+    for row, entry in vector { carried.set(row, column, entry) }
   }
 
-  Draft { matrix: form.matrix, steps: [], max_entry, first_answer: form.answer, eigenvectors }
+  Draft {
+    matrix: form.matrix,
+    steps: [],
+    max_entry,
+    first_answer: form.answer,
+    first_solution: form.solution,
+    carried,
+  }
 }
 
-pub fn Draft.keeps_eigenvalues(self) -> Bool { @eigenvectors.width > 0 }
+pub fn Draft.keeps_eigenvalues(self) -> Bool { @carried.width > 0 }
 
 pub fn Draft.is_within_limit(self) -> Bool {
-  @matrix.is_within(@max_entry) and @eigenvectors.is_within(@max_entry)
+  @matrix.is_within(@max_entry) and @carried.is_within(@max_entry)
 }
 
 // A move is a row step, followed by the column step that restores the eigenvalues if those matter.
@@ -57,7 +67,7 @@ pub fn Draft.try_addition(
   if accepts(excess_before, @excess_around(target, source)) { return true }
 
   @rewind_to(steps_before)
-  take_back(edit @eigenvectors, :rows(addition))
+  take_back(edit @carried, :rows(addition))
   false
 }
 
@@ -66,7 +76,7 @@ pub fn Draft.answer(self) -> Answer {
   var answer = @first_answer, column = 0
   for edit space in answer.eigenspaces {
     for edit vector in space.vectors {
-      vector = with_positive_lead(@eigenvectors.rows.map(row => row[column]))
+      vector = with_positive_lead(@carried.column(column))
       column += 1
     }
 
@@ -74,6 +84,11 @@ pub fn Draft.answer(self) -> Answer {
   }
 
   answer
+}
+
+pub fn Draft.solution(self) -> Vector? {
+  first = try @first_solution
+  if @keeps_eigenvalues() { @carried.column(@carried.width - 1) } else { first }
 }
 
 fn with_positive_lead(vector: [Int]) -> Vector {
@@ -84,7 +99,7 @@ fn with_positive_lead(vector: [Int]) -> Vector {
 fn Draft.take_steps_of(edit self, operation: Operation) {
   @record(:rows(operation))
   if @keeps_eigenvalues() { @record(:columns(operation.counterpart())) }
-  @eigenvectors.take_step(:rows(operation))
+  @carried.take_step(:rows(operation))
 }
 
 fn Draft.record(edit self, step: Step) {
@@ -105,7 +120,7 @@ fn Draft.excess_around(self, target: Size, source: Size) -> F64 {
   var sum = 0.0
   for entry in @matrix.rows[target] { sum += @excess(entry) }
   if @keeps_eigenvalues() {
-    for entry in @eigenvectors.rows[target] { sum += @excess(entry) }
+    for entry in @carried.rows[target] { sum += @excess(entry) }
     for at, row in @matrix.rows {
       if at != target { sum += @excess(row[source]) }
     }

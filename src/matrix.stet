@@ -33,6 +33,13 @@ internal fn Matrix.zeros(height: Size, width: Size) -> Matrix {
 
 internal fn Matrix.set(edit self, row: Int, column: Int, entry: Int) { @rows[row][column] = entry }
 
+// Returns one column, counting from 0.
+pub fn Matrix.column(self, at: Size) -> Vector {
+  require at < @width
+
+  column_of(@rows, at)
+}
+
 // Whether every entry is from -limit to limit.
 pub fn Matrix.is_within(self, limit: Int) -> Bool { @rows.all(row => is_within(row, limit)) }
 

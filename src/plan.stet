@@ -1,7 +1,7 @@
 // Refuses a contradictory request, and settles what a sound one leaves open. Nothing here is
 // random.
 import big { Integer }
-import ./request { Contradiction, Request }
+import ./request { Contradiction, Request, Solutions }
 import ./spectrum { product_of }
 
 // Drawing takes a Plan, and only this module can make one.
@@ -12,12 +12,14 @@ pub type Plan {
   pub readonly rank: Int,
   pub readonly determinant: Int?,
   pub readonly eigenvalues: List<Int>?,
+  // This is none for a matrix that has no right side.
+  pub readonly solutions: Solutions?,
 }
 
-pub fn Plan.of(request: Request) -> Plan fails Contradiction {
+pub fn Plan.of(request: Request, solutions: Solutions? = none) -> Plan fails Contradiction {
   Request { rows, columns, max_entry, determinant, eigenvalues, .. } = request
   check_shape(request)
-  ranks = allowed_ranks(request)
+  ranks = allowed_ranks(request, solutions)
   if eigenvalues is some(values) {
     if determinant is some(asked) and product_of(values) != Integer.from_int(asked) {
       fail :eigenvalues_against_determinant
@@ -33,7 +35,7 @@ pub fn Plan.of(request: Request) -> Plan fails Contradiction {
   // The lowest rank gives 0 a full set of eigenvectors, but with no other value that's all zeros.
   is_low_better = eigenvalues is some(values) and values.any(value => value != 0)
   rank = if is_low_better { ranks.low } else { ranks.high }
-  Plan { rows, columns, max_entry, rank, determinant, eigenvalues }
+  Plan { rows, columns, max_entry, rank, determinant, eigenvalues, solutions }
 }
 
 fn check_shape(request: Request) fails Contradiction {
@@ -49,7 +51,7 @@ fn check_shape(request: Request) fails Contradiction {
   if request.eigenvalues is some(values) and values.size != rows { fail :eigenvalues_against_size }
 }
 
-fn allowed_ranks(request: Request) -> Ranks fails Contradiction {
+fn allowed_ranks(request: Request, solutions: Solutions?) -> Ranks fails Contradiction {
   Request { rows, columns, .. } = request
   var ranks = Ranks { low: request.rank else 0, high: request.rank else min(rows, columns) }
   if request.determinant is some(determinant) {
@@ -67,7 +69,14 @@ fn allowed_ranks(request: Request) -> Ranks fails Contradiction {
     ranks = ranks.between(rows - zeros, rows - min(zeros, 1)) else fail :eigenvalues_against_rank
   }
 
-  ranks
+  count = solutions else return ranks
+  allowed = match count {
+    :exactly_one => ranks.between(columns, columns)
+    :infinitely_many => ranks.between(0, columns - 1)
+    :no_solution => ranks.between(0, rows - 1)
+  }
+
+  allowed else fail :solutions_against_rank
 }
 
 // Whether the matrix is square, and has full rank.

@@ -12,6 +12,9 @@ pub data Request {
   eigenvalues: List<Int>? = none,
 }
 
+// How many solutions a system has, counting fractions too.
+pub type Solutions = exactly_one | infinitely_many | no_solution
+
 pub type Contradiction =
   | size_below_one
   | limit_below_one
@@ -23,6 +26,7 @@ pub type Contradiction =
   | eigenvalues_against_rank
   | eigenvalues_against_determinant
   | eigenvalues_beyond_limit
+  | solutions_against_rank
 
 pub Contradiction is Shown {
   fn text(self) -> Text {
@@ -37,6 +41,7 @@ pub Contradiction is Shown {
       :eigenvalues_against_rank => "the rank doesn't fit the number of eigenvalues that are 0"
       :eigenvalues_against_determinant => "the eigenvalues have to multiply to the determinant"
       :eigenvalues_beyond_limit => "entries within max_entry can't make such large eigenvalues"
+      :solutions_against_rank => "no system of this shape and rank has that many solutions"
     }
   }
 }

@@ -94,10 +94,11 @@ fn is_exposed(draft: Draft, row: Int, plan: Plan, form: SimpleForm) -> Bool {
   if is_giveaway(draft.matrix.rows, row, plan.columns, plan.rank) { return true }
 
   // A row that's left from a reduced form is a line of the answer.
+  entries = draft.matrix.rows[row][..plan.columns]
   is_reduced = not plan.is_invertible() and not draft.keeps_eigenvalues()
   is_reduced
     and plan.rank > 1
-    and form.matrix.rows.any(reduced => is_multiple(reduced, draft.matrix.rows[row]))
+    and form.matrix.rows.any(reduced => is_multiple(reduced[..plan.columns], entries))
 }
 
 // Adds a multiple of another row to this one, if it finds one that stays within the limit.

@@ -3,14 +3,36 @@ import big { Integer }
 import ./answer { Answer }
 import ./dice { Dice }
 import ./eigen_form { EigenForm }
-import ./matrix { Matrix, Vector }
+import ./matrix { Matrix, Vector, checked_dot }
 import ./plan { Plan }
 import ./spectrum { product_of, spectrum_of }
 
-pub data SimpleForm { matrix: Matrix, answer: Answer }
+// A system's matrix has the right side as its last column, which the answer leaves out.
+pub data SimpleForm { matrix: Matrix, answer: Answer, solution: Vector? = none }
 
-// Returns none if the form that it drew has an answer that's too large for an Int.
+// Returns none if the form that it drew needs a number that's too large for an Int.
 pub fn SimpleForm.draw(plan: Plan, edit dice: Dice) -> SimpleForm? {
+  form = try left_side(plan, edit dice)
+  if plan.solutions is none { form } else { with_right_side(form, plan, edit dice) }
+}
+
+// Picks a solution, whose free unknowns are 0, and works the right side out from it.
+fn with_right_side(form: SimpleForm, plan: Plan, edit dice: Dice) -> SimpleForm? {
+  solution = dice.vector(plan.rank) + List.filled(plan.columns - plan.rank, 0)
+  var matrix = Matrix.zeros(plan.rows, plan.columns + 1)
+  for row, entries in form.matrix.rows {
+    for column, entry in entries { matrix.set(row, column, entry) }
+    matrix.set(row, plan.columns, try Int.of(try checked_dot(entries, solution)))
+  }
+
+  if plan.solutions != :no_solution { return SimpleForm { matrix, answer: form.answer, solution } }
+
+  // The rank is below the number of rows, so the last equation reads 0 = 0 until this spoils it.
+  matrix.set(plan.rows - 1, plan.columns, dice.nonzero())
+  SimpleForm { matrix, answer: form.answer }
+}
+
+fn left_side(plan: Plan, edit dice: Dice) -> SimpleForm? {
   if plan.eigenvalues is some(values) { return eigen_form(values, plan.rank, edit dice) }
   if plan.is_invertible() { hermite_form(plan, edit dice) } else { reduced_form(plan, edit dice) }
 }

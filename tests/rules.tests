@@ -1,12 +1,36 @@
 // The rules in NOTES.md, checked from the outside with none of the package's own helpers.
 import big { Integer }
-import tidymatrix { Answer, Problem, Request, Vector }
+import tidymatrix { Answer, Problem, Request, Solutions, System, Vector }
 import ../src/oracle
 
 pub fn check_problem(request: Request, problem: Problem) {
   check_matrix(request, problem.matrix.rows, problem.answer)
   expect problem.matrix.undo(problem.steps) == problem.simple_form
   expect problem.simple_form.apply(problem.steps) == problem.matrix
+}
+
+pub fn check_system(request: Request, solutions: Solutions, system: System) {
+  rows = system.coefficients().rows
+  right_side = system.right_side()
+  check_matrix(request, rows, system.answer)
+  expect right_side.all(entry => -request.max_entry <= entry <= request.max_entry)
+  for at, row in rows { expect system.augmented.rows[at] == row + [right_side[at]] }
+  expect system.augmented.undo(system.steps) == system.simple_form
+  expect system.simple_form.apply(system.steps) == system.augmented
+
+  expect solutions_of(rows, system.augmented.rows) == solutions
+  expect (system.solution is none) == (solutions == :no_solution)
+  if system.solution is some(solution) {
+    check_vectors(request, [solution])
+    expect oracle.product(rows, solution) == right_side.map(entry => Integer.from_int(entry))
+  }
+}
+
+// This is the Rouché-Capelli theorem.
+pub fn solutions_of(coefficients: [Vector], augmented: [Vector]) -> Solutions {
+  rank = oracle.rank_of(coefficients)
+  if oracle.rank_of(augmented) > rank { return :no_solution }
+  if rank == coefficients[0].size { :exactly_one } else { :infinitely_many }
 }
 
 fn check_matrix(request: Request, rows: [Vector], answer: Answer) {

@@ -1,0 +1,56 @@
+// What a caller gets back.
+import ./answer { Answer }
+import ./matrix { Matrix, Vector }
+import ./step { Step }
+
+pub data Problem {
+  matrix: Matrix,
+  answer: Answer,
+  simple_form: Matrix,
+  // These lead from the simple form to the matrix.
+  steps: List<Step>,
+}
+
+pub data System {
+  // The coefficients, with the right side as one more column.
+  augmented: Matrix,
+  // This is none if there's no solution. Any others differ from it by a vector of the null space.
+  solution: Vector?,
+  // This is about the coefficients alone.
+  answer: Answer,
+  simple_form: Matrix,
+  // These lead from the simple form to the augmented matrix.
+  steps: List<Step>,
+}
+
+pub fn System.coefficients(self) -> Matrix {
+  unknowns = @augmented.width - 1
+  Matrix.of(@augmented.rows.map(row => copy row[..unknowns])) else panic("a system has equations")
+}
+
+pub fn System.right_side(self) -> Vector { @augmented.column(@augmented.width - 1) }
+
+// A system prints with a line for each equation, such as "2 x1 - x3 = 7".
+pub System is Shown {
+  fn text(self) -> Text {
+    unknowns = @augmented.width - 1
+    @augmented.rows.map(row => "{sum_of_terms(row[..unknowns])} = {row[unknowns]}").join("\n")
+  }
+}
+
+fn sum_of_terms(coefficients: [Int]) -> Text {
+  var text = ""
+  for at, coefficient in coefficients {
+    if coefficient == 0 { continue }
+    if not text.is_empty() {
+      text.add(if coefficient < 0 { " - " } else { " + " })
+    } else if coefficient < 0 {
+      text.add("-")
+    }
+
+    magnitude = i128(coefficient).abs()
+    text.add(if magnitude == 1 { "x{at + 1}" } else { "{magnitude} x{at + 1}" })
+  }
+
+  if text.is_empty() { "0" } else { text }
+}

@@ -1,0 +1,47 @@
+import tidymatrix { Request, Solutions, draw_system }
+import ./rules { check_system }
+
+test "each shape and rank has just the kinds of system that it should" {
+  rows = each(1..=4)
+  columns = each(1..=4)
+  solutions = each(Solutions.all)
+  for rank in 0..=min(rows, columns) {
+    request = Request { rows, columns, max_entry: 6, rank }
+    is_possible = match solutions {
+      :exactly_one => rank == columns
+      :infinitely_many => rank < columns
+      :no_solution => rank < rows
+    }
+
+    if is_possible {
+      check_system(request, solutions, draw_system(request, solutions, seed: rank))
+    } else {
+      expect draw_system(request, solutions, seed: rank) fails :solutions_against_rank
+    }
+  }
+}
+
+test "a rank that's left out is the highest that allows the solutions" {
+  request = Request { rows: 3, columns: 3, max_entry: 9 }
+  expect draw_system(request, :exactly_one, seed: 1).answer.rank == 3
+  expect draw_system(request, :infinitely_many, seed: 1).answer.rank == 2
+  expect draw_system(request, :no_solution, seed: 1).answer.rank == 2
+}
+
+test "a system's coefficients can have a chosen determinant" {
+  request = Request { rows: 3, columns: 3, max_entry: 9, determinant: each(-1, 12, 101) }
+  for seed in 0..20 {
+    check_system(request, :exactly_one, draw_system(request, :exactly_one, seed))
+  }
+
+  expect draw_system(request, :no_solution, seed: 1) fails :solutions_against_rank
+}
+
+test "a system's coefficients can have chosen eigenvalues" {
+  solutions = each(Solutions.all)
+  eigenvalues: List<Int> = [if solutions == :exactly_one { 1 } else { 0 }, 3, -2]
+  request = Request { rows: 3, columns: 3, max_entry: 9, eigenvalues }
+  for seed in 0..20 {
+    check_system(request, solutions, draw_system(request, solutions, seed))
+  }
+}
