@@ -2,7 +2,7 @@
 
 ## Open questions about the spec
 - **Does the limit cover the simple form?** We take it to cover the problem and the vectors in its answer. The simple form, and the matrices on the way from it, may exceed it. Otherwise a determinant of 11 could never be had with entries up to 9, since a triangular form has to show the 11.
-- **What is a giveaway row?** We take it to be a row of zeros, a row with one nonzero entry, or a multiple of another row. One is allowed only where the rank or the shape forces it: rank 0 forces zeros, one column forces lone entries, and rank 1 forces multiples.
+- **What is a giveaway row?** We take it to be a row of zeros, a row with one nonzero entry, or a multiple of another row. One is allowed only where the rank or the shape forces it: rank 0 forces zeros, one column forces lone entries, and rank 1 forces multiples. Even then no row repeats another or its negative, so long as the limit is at least twice the number of rows.
 - **What if a request isn't contradictory, but the limit is too tight for it?** No quick test tells all of those apart. The ones that a known bound rules out are refused, and for the rest the search gives up with a different failure.
 
 ## Rules that must always hold

@@ -1,15 +1,25 @@
 // Spots the rows that would let a student skip the work.
 import ./matrix { Vector }
+import ./plan { Plan }
 
-// Whether a row gives something away in its first `columns` entries, which leaves out a system's
-// right side. Whatever every matrix of this rank and width has to show isn't held against it.
-pub fn is_giveaway(rows: [Vector], at: Int, columns: Int, rank: Int) -> Bool {
-  if rank == 0 { return false }
+// Whether a row gives something away, leaving out a system's right side. What the plan's rank or
+// shape forces isn't held against it.
+pub fn is_giveaway(rows: [Vector], at: Int, plan: Plan) -> Bool {
+  if plan.rank == 0 { return false }
 
-  row = rows[at][..columns]
-  if row.count(entry => entry != 0) < min(2, columns) { return true }
-  rank > 1
-    and rows.size.any_below(other => other != at and is_multiple(rows[other][..columns], row))
+  row = rows[at][..plan.columns]
+  row.count(entry => entry != 0) < min(2, plan.columns)
+    or rows.size.any_below(
+      other => other != at and is_too_alike(rows[other][..plan.columns], row, plan)
+    )
+}
+
+fn is_too_alike(first: [Int], second: [Int], plan: Plan) -> Bool {
+  if plan.rank > 1 { return is_multiple(first, second) }
+
+  // At rank 1 all the rows are multiples, but they can be different ones if the limit leaves room.
+  plan.max_entry / 2 >= plan.rows
+    and (first == second or first.size.all_below(at => i128(first[at]) + second[at] == 0))
 }
 
 // Whether neither is all zeros, and one is the other times some fraction.

@@ -1,5 +1,8 @@
-fn giveaways(rows: List<Vector>, columns: Int, rank: Int) -> List<Bool> {
-  List.filled_by(rows.size, at => is_giveaway(rows, at, columns, rank))
+import ./request { Request }
+
+fn giveaways(rows: List<Vector>, columns: Int, rank: Int, max_entry: Int = 9) -> List<Bool> {
+  plan = Plan.of(Request { rows: rows.size, columns, max_entry, rank })
+  List.filled_by(rows.size, at => is_giveaway(rows, at, plan))
 }
 
 test "zeros, a lone entry and multiples are giveaways" {
@@ -12,6 +15,12 @@ test "what the rank or the shape forces isn't a giveaway" {
   expect giveaways([[0, 0], [0, 0]], 2, rank: 0) == [false, false]
   expect giveaways([[1, 2], [2, 4], [0, 0]], 2, rank: 1) == [false, false, true]
   expect giveaways([[3], [0]], 1, rank: 1) == [false, true]
+}
+
+test "at rank 1 a repeated row is a giveaway, unless the limit is tight" {
+  rows: List<Vector> = [[1, 2], [2, 4], each([1, 2], [-1, -2])]
+  expect giveaways(rows, 2, rank: 1, max_entry: 6) == [true, false, true]
+  expect giveaways(rows, 2, rank: 1, max_entry: 5) == [false, false, false]
 }
 
 test "a right side doesn't hide a giveaway" {

@@ -13,6 +13,7 @@ const multiples = [1, -1, 1, -1, 2, -2, 3, -3]
 const tries_per_row = 8
 const repair_rounds = 12
 const shrink_rounds = 64
+const most_wandering = 3
 
 // Returns none if this form couldn't be hidden within the limit, though another might be.
 pub fn scramble(plan: Plan, form: SimpleForm, edit rng: Rng) -> Draft? {
@@ -25,6 +26,8 @@ pub fn scramble(plan: Plan, form: SimpleForm, edit rng: Rng) -> Draft? {
 
 // Brings a form that starts beyond the limit within it. Returns false if it gets stuck.
 fn shrink(edit draft: Draft, edit rng: Rng) -> Bool {
+  if draft.keeps_eigenvalues() and not draft.is_within_limit() { wander(edit draft, edit rng) }
+
   var rows = List.filled_by(draft.matrix.rows.size, row => row)
   for _ in 0..shrink_rounds {
     steps_before = draft.steps.size
@@ -46,6 +49,24 @@ fn shrink(edit draft: Draft, edit rng: Rng) -> Bool {
 
   draft.is_within_limit()
 }
+
+// Makes a few additions whatever they do to the entries. The way down to some matrices starts by
+// going up, as it does from the eigenvalues 15 and 0 to [[6, 6], [9, 9]].
+fn wander(edit draft: Draft, edit rng: Rng) {
+  height = draft.matrix.rows.size
+  if height == 1 { return }
+
+  for _ in 0..rng.between(0, most_wandering) {
+    target = rng.below(height)
+    _ = draft.make_move(:add(target, other_row(target, height, edit rng), small_multiple(edit rng)))
+  }
+}
+
+fn other_row(row: Size, height: Size, edit rng: Rng) -> Size {
+  (row + rng.between(1, height - 1)) % height
+}
+
+fn small_multiple(edit rng: Rng) -> Int { multiples[rng.below(multiples.size)] }
 
 // Makes a small addition that brings the entries nearer to the limit, if there is one.
 fn spread(edit draft: Draft, target: Size, source: Size) {
@@ -82,16 +103,21 @@ fn mix(edit draft: Draft, plan: Plan, form: SimpleForm, edit rng: Rng) -> Bool {
   }
 
   for _ in 0..repair_rounds {
-    exposed = rows.filter(row => is_exposed(draft, row, plan, form))
-    if exposed.is_empty() { return true }
-    for row in exposed { add_to(edit draft, row, edit rng) }
+    var is_hidden = true
+    for row in rows {
+      if not is_exposed(draft, row, plan, form) { continue }
+      is_hidden = false
+      add_to(edit draft, row, edit rng)
+    }
+
+    if is_hidden { return true }
   }
 
   false
 }
 
 fn is_exposed(draft: Draft, row: Int, plan: Plan, form: SimpleForm) -> Bool {
-  if is_giveaway(draft.matrix.rows, row, plan.columns, plan.rank) { return true }
+  if is_giveaway(draft.matrix.rows, row, plan) { return true }
 
   // A row that's left from a reduced form is a line of the answer.
   entries = draft.matrix.rows[row][..plan.columns]
@@ -107,9 +133,9 @@ fn add_to(edit draft: Draft, target: Size, edit rng: Rng) {
   if height == 1 { return }
 
   for _ in 0..tries_per_row {
-    source = (target + rng.between(1, height - 1)) % height
+    source = other_row(target, height, edit rng)
     if is_pointless(draft, target, source) { continue }
-    times = multiples[rng.below(multiples.size)]
+    times = small_multiple(edit rng)
     if draft.try_addition(target, source, times, (_, after) => after == 0.0) { return }
   }
 }

@@ -15,6 +15,11 @@ test "the smallest and the largest limit both work" {
   check_problem(request, draw_matrix(request, seed: each(Int.min_value(), Int.max_value())))
 }
 
+test "a tall matrix of rank 1 can be had, whether or not its rows have room to differ" {
+  request = Request { rows: 40, columns: 3, max_entry: each(1, 79, 80), rank: 1 }
+  check_problem(request, draw_matrix(request, seed: 1))
+}
+
 test "a seed repeats its problem, and other seeds give fresh ones" {
   request = Request { rows: 3, columns: 4, max_entry: 9, rank: 2 }
   expect draw_matrix(request, seed: 7) == draw_matrix(request, seed: 7)

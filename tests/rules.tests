@@ -39,7 +39,7 @@ fn check_matrix(request: Request, rows: [Vector], answer: Answer) {
   check_rank(request, rows, answer)
   check_determinant(request, rows, answer)
   check_eigenvalues(request, rows, answer)
-  check_no_giveaways(rows, answer.rank)
+  check_no_giveaways(request, rows, answer.rank)
 }
 
 fn check_vectors(request: Request, vectors: [Vector]) {
@@ -97,10 +97,15 @@ fn check_basis(request: Request, rows: [Vector], vectors: [Vector], stretch: Int
   }
 }
 
-fn check_no_giveaways(rows: [Vector], rank: Int) {
+fn check_no_giveaways(request: Request, rows: [Vector], rank: Int) {
   if rank == 0 { return }
   for at, row in rows {
     expect row.count(entry => entry != 0) >= if row.size == 1 { 1 } else { 2 }
-    for other in rows[..at] { expect rank == 1 or oracle.rank_of([row, other]) == 2 }
+    for other in rows[..at] {
+      if rank > 1 { expect oracle.rank_of([row, other]) == 2 }
+      if request.max_entry >= 2 * rows.size {
+        expect other != row and other != row.map(entry => -entry)
+      }
+    }
   }
 }
