@@ -16,21 +16,19 @@ import ./src/scramble { scramble }
 import ./src/simple_form { SimpleForm }
 import ./src/step
 
-pub type Eigenspace = answer.Eigenspace
-
-pub type Multiple = step.Multiple
-
 pub type Request = request.Request
 pub type Contradiction = request.Contradiction
 pub type Solutions = request.Solutions
 pub type Problem = problem.Problem
 pub type System = problem.System
 pub type Answer = answer.Answer
+pub type Eigenspace = answer.Eigenspace
 pub type Matrix = matrix.Matrix
 pub type Vector = matrix.Vector
 pub type StepError = matrix.StepError
 pub type Step = step.Step
 pub type Operation = step.Operation
+pub type Multiple = step.Multiple
 
 // The search gave up. The request has no known contradiction, but its limit leaves little room.
 pub data NotFound { attempts: Size }
@@ -46,11 +44,13 @@ pub const default_attempts = 2_000
 // Draws a matrix that meets the request. The same request and seed give the same problem.
 pub fn draw_matrix(wanted: Request, seed: Int, max_attempts: Size = default_attempts) -> Problem
     fails Contradiction | NotFound {
-  (form, draft) = search(Plan.of(wanted), seed, max_attempts)
+  claim if succeeds { result.matrix.undo(result.steps) == result.simple_form }
+
+  draft = search(Plan.of(wanted), seed, max_attempts)
   Problem {
     matrix: draft.matrix,
     answer: draft.answer(),
-    simple_form: form.matrix,
+    simple_form: draft.form.matrix,
     steps: draft.steps,
   }
 }
@@ -62,23 +62,25 @@ pub fn draw_system(
   seed: Int,
   max_attempts: Size = default_attempts,
 ) -> System fails Contradiction | NotFound {
-  (form, draft) = search(Plan.of(wanted, solutions), seed, max_attempts)
+  claim if succeeds { result.augmented.undo(result.steps) == result.simple_form }
+
+  draft = search(Plan.of(wanted, solutions), seed, max_attempts)
   System {
     augmented: draft.matrix,
     solution: draft.solution(),
     answer: draft.answer(),
-    simple_form: form.matrix,
+    simple_form: draft.form.matrix,
     steps: draft.steps,
   }
 }
 
 // Draws simple forms until one of them can be hidden within the limit.
-fn search(plan: Plan, seed: Int, max_attempts: Size) -> (SimpleForm, Draft) fails NotFound {
+fn search(plan: Plan, seed: Int, max_attempts: Size) -> Draft fails NotFound {
   var rng = random.new(seed)
   for attempt in 0..max_attempts {
     var dice = Dice.new(random.new(rng.next()), plan.max_entry, attempt)
     form = SimpleForm.draw(plan, edit dice) else continue
-    if scramble(plan, form, edit rng) is some(draft) { return (form, draft) }
+    if scramble(plan, form, edit rng) is some(draft) { return draft }
   }
 
   fail NotFound { attempts: max_attempts }

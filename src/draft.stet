@@ -1,19 +1,20 @@
 // A matrix partway through its scrambling, along with the steps that led to it.
 import ./answer { Answer }
 import ./matrix { Matrix, Vector }
+import ./meaning { leads_to }
 import ./simple_form { SimpleForm }
 import ./step { Multiple, Operation, Step }
 
 pub type Draft {
+  pub readonly form: SimpleForm,
   pub readonly matrix: Matrix,
   pub readonly steps: List<Step>,
   max_entry: Int,
-  first_answer: Answer,
-  first_solution: Vector?,
   // Column steps change the answer's vectors. If there will be any, this has a column for each
   // eigenvector, in the answer's order, and then one for the solution.
   carried: Matrix,
 }
+  claim leads_to(@form.matrix, @steps, @matrix)
 
 pub fn Draft.new(form: SimpleForm, max_entry: Int) -> Draft {
   var vectors = form.answer.eigenspaces.flat_map(space => space.vectors)
@@ -23,14 +24,7 @@ pub fn Draft.new(form: SimpleForm, max_entry: Int) -> Draft {
     for row, entry in vector { carried.set(row, column, entry) }
   }
 
-  Draft {
-    matrix: form.matrix,
-    steps: [],
-    max_entry,
-    first_answer: form.answer,
-    first_solution: form.solution,
-    carried,
-  }
+  Draft { form, matrix: form.matrix, steps: [], max_entry, carried }
 }
 
 pub fn Draft.keeps_eigenvalues(self) -> Bool { @carried.width > 0 }
@@ -73,7 +67,7 @@ pub fn Draft.try_addition(
 
 // Returns the answer for the matrix as it is now. Row steps alone leave all of it unchanged.
 pub fn Draft.answer(self) -> Answer {
-  var answer = @first_answer, column = 0
+  var answer = @form.answer, column = 0
   for edit space in answer.eigenspaces {
     for edit vector in space.vectors {
       vector = with_positive_lead(@carried.column(column))
@@ -87,7 +81,7 @@ pub fn Draft.answer(self) -> Answer {
 }
 
 pub fn Draft.solution(self) -> Vector? {
-  first = try @first_solution
+  first = try @form.solution
   if @keeps_eigenvalues() { @carried.column(@carried.width - 1) } else { first }
 }
 

@@ -1,5 +1,6 @@
 // Whole-number matrices, and what a step does to one.
 import unicode
+import ./meaning { is_step, leads_to }
 import ./step { Operation, Step }
 
 pub type Vector = List<Int>
@@ -56,6 +57,11 @@ internal fn checked_dot(row: [Int], vector: [Int]) -> i128? {
 
 // Takes one step in place. If it fails, the matrix is left as it was.
 pub fn Matrix.take_step(edit self, step: Step) fails StepError {
+  claim if succeeds { is_step(old self, step, self) } else { self == old self }
+  claim every next: Matrix {
+    if is_step(old self, step, next) { succeeds and self == next }
+  }
+
   match step {
     :rows(operation) if operation.is_valid(@rows.size) => change_rows(edit @rows, operation)
     :columns(operation) if operation.is_valid(@width) => change_columns(edit @rows, operation)
@@ -65,15 +71,36 @@ pub fn Matrix.take_step(edit self, step: Step) fails StepError {
 
 // Returns what the steps make of this matrix, when they're taken in order.
 pub fn Matrix.apply(self, steps: [Step]) -> Matrix fails StepError {
+  claim if succeeds { leads_to(self, steps, result) }
+
   var matrix = self
-  for step in steps { matrix.take_step(step) }
+  for at, step in steps {
+    invariant leads_to(self, steps[..at], matrix)
+
+    matrix.take_step(step)
+  }
+
   matrix
 }
 
 // Returns what the steps' inverses make of this matrix, from the last to the first.
 pub fn Matrix.undo(self, steps: [Step]) -> Matrix fails StepError {
+  claim never panics
+
+  // It finds the matrix that the steps started from, and can't overflow on the way.
+  claim every start: Matrix {
+    if leads_to(start, steps, self) { succeeds and result == start }
+  }
+
   var matrix = self
-  for step in reverse steps { matrix.take_step(step.inverse()) }
+  for at, step in reverse steps {
+    invariant every start: Matrix {
+      if leads_to(start, steps, self) { leads_to(start, steps[..at], matrix) }
+    }
+
+    matrix.take_step(step.inverse())
+  }
+
   matrix
 }
 
@@ -103,10 +130,19 @@ fn set_column(edit rows: [Vector], column: Size, entries: [Int]) {
 }
 
 fn plus_multiple(target: [Int], source: [Int], times: Int) -> Vector fails StepError {
+  require source.size == target.size
+  claim succeeds == every at in 0..target.size { fits(target[at] + times * source[at]) }
+  claim if succeeds {
+    result.size == target.size
+      and every at, entry in result { entry == target[at] + times * source[at] }
+  }
+
   List.filled_by(target.size, at => narrow(target[at] + i128(times) * source[at]))
 }
 
 fn negated(entries: [Int]) -> Vector fails StepError { entries.map(entry => narrow(-i128(entry))) }
+
+spec fn fits(entry: Int) -> Bool { Int.min_value() <= entry <= Int.max_value() }
 
 fn narrow(entry: i128) -> Int fails StepError { Int.of(entry) else fail :overflow }
 

@@ -19,7 +19,7 @@ const most_wandering = 3
 pub fn scramble(plan: Plan, form: SimpleForm, edit rng: Rng) -> Draft? {
   var draft = Draft.new(form, plan.max_entry)
   is_hidden = shrink(edit draft, edit rng)
-    and mix(edit draft, plan, form, edit rng)
+    and mix(edit draft, plan, edit rng)
     and shuffle(edit draft, plan, edit rng)
   if is_hidden { draft } else { none }
 }
@@ -93,7 +93,7 @@ fn rough_dot(first: [Int], second: [Int]) -> F64 {
 }
 
 // Adds rows to each other until none gives anything away. Returns false if some still do.
-fn mix(edit draft: Draft, plan: Plan, form: SimpleForm, edit rng: Rng) -> Bool {
+fn mix(edit draft: Draft, plan: Plan, edit rng: Rng) -> Bool {
   var rows = List.filled_by(plan.rows, row => row)
 
   // Each round can double the number of rows that a row is made from.
@@ -105,7 +105,7 @@ fn mix(edit draft: Draft, plan: Plan, form: SimpleForm, edit rng: Rng) -> Bool {
   for _ in 0..repair_rounds {
     var is_hidden = true
     for row in rows {
-      if not is_exposed(draft, row, plan, form) { continue }
+      if not is_exposed(draft, row, plan) { continue }
       is_hidden = false
       add_to(edit draft, row, edit rng)
     }
@@ -116,7 +116,7 @@ fn mix(edit draft: Draft, plan: Plan, form: SimpleForm, edit rng: Rng) -> Bool {
   false
 }
 
-fn is_exposed(draft: Draft, row: Int, plan: Plan, form: SimpleForm) -> Bool {
+fn is_exposed(draft: Draft, row: Int, plan: Plan) -> Bool {
   if is_giveaway(draft.matrix.rows, row, plan) { return true }
 
   // A row that's left from a reduced form is a line of the answer.
@@ -124,7 +124,7 @@ fn is_exposed(draft: Draft, row: Int, plan: Plan, form: SimpleForm) -> Bool {
   is_reduced = not plan.is_invertible() and not draft.keeps_eigenvalues()
   is_reduced
     and plan.rank > 1
-    and form.matrix.rows.any(reduced => is_multiple(reduced[..plan.columns], entries))
+    and draft.form.matrix.rows.any(reduced => is_multiple(reduced[..plan.columns], entries))
 }
 
 // Adds a multiple of another row to this one, if it finds one that stays within the limit.

@@ -1,0 +1,64 @@
+// What steps mean, entry by entry and in exact arithmetic. Only claims use these definitions.
+import ./matrix { Matrix }
+import ./step { Operation, Step }
+
+// Taking the steps in order turns `start` into `end`.
+pub spec fn leads_to(start: Matrix, steps: [Step], end: Matrix) -> Bool {
+  last = steps.last() else return start == end
+  any before: Matrix {
+    leads_to(start, steps[..steps.size - 1], before) and is_step(before, last, end)
+  }
+}
+
+pub spec fn is_step(before: Matrix, step: Step, after: Matrix) -> Bool {
+  is_valid = match step {
+    :rows(operation) => operation.is_valid(before.rows.size)
+    :columns(operation) => operation.is_valid(before.width)
+  }
+
+  is_valid
+    and after.rows.size == before.rows.size
+    and after.width == before.width
+    and every row in 0..before.rows.size {
+      every column in 0..before.width {
+        entry_at(after, row, column) == entry_after(before, step, row, column)
+      }
+    }
+}
+
+spec fn entry_after(matrix: Matrix, step: Step, row: Int, column: Int) -> Int {
+  entry = entry_at(matrix, row, column)
+  match step {
+    :rows(:add(target, source, times)) if row == target =>
+      entry + times * entry_at(matrix, source, column)
+    :rows(:swap(first, second)) => entry_at(matrix, swapped(row, first, second), column)
+    :rows(:negate(target)) if row == target => -entry
+    :columns(:add(target, source, times)) if column == target =>
+      entry + times * entry_at(matrix, row, source)
+    :columns(:swap(first, second)) => entry_at(matrix, row, swapped(column, first, second))
+    :columns(:negate(target)) if column == target => -entry
+    else => entry
+  }
+}
+
+spec fn swapped(at: Int, first: Int, second: Int) -> Int {
+  if at == first { second } else if at == second { first } else { at }
+}
+
+spec fn entry_at(matrix: Matrix, row: Int, column: Int) -> Int {
+  if 0 <= row < matrix.rows.size and 0 <= column < matrix.rows[row].size {
+    matrix.rows[row][column]
+  } else {
+    0
+  }
+}
+
+pub proof fn inverse_undoes(before: Matrix, step: Step, after: Matrix) {
+  about is_step(before, step, after)
+  claim if is_step(before, step, after) { is_step(after, step.inverse(), before) }
+}
+
+pub proof fn step_has_one_result(before: Matrix, step: Step, first: Matrix, second: Matrix) {
+  about is_step(before, step, first), is_step(before, step, second)
+  claim if is_step(before, step, first) and is_step(before, step, second) { first == second }
+}
