@@ -6,9 +6,11 @@ pub module
 
 import random
 import ./src/answer
+import ./src/audit { is_solution, passes_audit }
 import ./src/dice { Dice }
 import ./src/draft { Draft }
 import ./src/matrix
+import ./src/meaning { answer_holds, solves }
 import ./src/plan { Plan }
 import ./src/problem
 import ./src/request
@@ -45,11 +47,14 @@ pub const default_attempts = 2_000
 pub fn draw_matrix(wanted: Request, seed: Int, max_attempts: Size = default_attempts) -> Problem
     fails Contradiction | NotFound {
   claim if succeeds { result.matrix.undo(result.steps) == result.simple_form }
+  claim if succeeds {
+    answer_holds(result.matrix, result.answer, wanted.columns, wanted.max_entry)
+  }
 
   draft = search(Plan.of(wanted), seed, max_attempts)
   Problem {
     matrix: draft.matrix,
-    answer: draft.answer(),
+    answer: audited_answer(draft, wanted),
     simple_form: draft.form.matrix,
     steps: draft.steps,
   }
@@ -63,12 +68,19 @@ pub fn draw_system(
   max_attempts: Size = default_attempts,
 ) -> System fails Contradiction | NotFound {
   claim if succeeds { result.augmented.undo(result.steps) == result.simple_form }
+  claim if succeeds {
+    answer_holds(result.augmented, result.answer, wanted.columns, wanted.max_entry)
+  }
+
+  claim if succeeds and result.solution is some(solution) {
+    solves(result.augmented, solution, wanted.max_entry)
+  }
 
   draft = search(Plan.of(wanted, solutions), seed, max_attempts)
   System {
     augmented: draft.matrix,
-    solution: draft.solution(),
-    answer: draft.answer(),
+    solution: audited_solution(draft, wanted),
+    answer: audited_answer(draft, wanted),
     simple_form: draft.form.matrix,
     steps: draft.steps,
   }
@@ -84,4 +96,22 @@ fn search(plan: Plan, seed: Int, max_attempts: Size) -> Draft fails NotFound {
   }
 
   fail NotFound { attempts: max_attempts }
+}
+
+fn audited_answer(draft: Draft, wanted: Request) -> Answer {
+  found = draft.answer()
+  if not passes_audit(draft.matrix, found, wanted.columns, wanted.max_entry) {
+    panic("scrambling keeps the answer true, and within the limit")
+  }
+
+  found
+}
+
+fn audited_solution(draft: Draft, wanted: Request) -> Vector? {
+  solution = try draft.solution()
+  if not is_solution(draft.matrix, solution, wanted.max_entry) {
+    panic("scrambling keeps the solution true, and within the limit")
+  }
+
+  solution
 }

@@ -42,9 +42,9 @@ pub fn Matrix.column(self, at: Size) -> Vector {
 }
 
 // Whether every entry is from -limit to limit.
-pub fn Matrix.is_within(self, limit: Int) -> Bool { @rows.all(row => is_within(row, limit)) }
+pub fn Matrix.is_within(self, limit: Int) -> Bool { @rows.all(row => are_within(row, limit)) }
 
-pub fn is_within(entries: [Int], limit: Int) -> Bool {
+pub fn are_within(entries: [Int], limit: Int) -> Bool {
   entries.all(entry => i128(entry).abs() <= limit)
 }
 

@@ -1,6 +1,49 @@
-// What steps mean, entry by entry and in exact arithmetic. Only claims use these definitions.
+// What answers and steps mean, in exact arithmetic. Only claims use these definitions.
+import ./answer { Answer }
 import ./matrix { Matrix }
 import ./step { Operation, Step }
+
+// No entry is beyond the limit, the matrix sends each null vector to zero, and it stretches each
+// eigenvector by its eigenvalue. This doesn't say that the vectors are independent, or all there.
+pub spec fn answer_holds(matrix: Matrix, answer: Answer, columns: Int, limit: Int) -> Bool {
+  is_matrix_bounded = every row in matrix.rows { is_bounded(row, limit) }
+  null_space_holds = every vector in answer.null_space {
+    is_bounded_direction(vector, columns, limit)
+      and every row in matrix.rows { dot(row, vector) == 0 }
+  }
+
+  eigenspaces_hold = every space in answer.eigenspaces {
+    every vector in space.vectors {
+      is_bounded_direction(vector, columns, limit) and stretches(matrix, vector, space.value)
+    }
+  }
+
+  is_matrix_bounded and null_space_holds and eigenspaces_hold
+}
+
+// The solution is within the limit, and meets every equation.
+pub spec fn solves(augmented: Matrix, solution: [Int], limit: Int) -> Bool {
+  is_bounded(solution, limit) and every row in augmented.rows {
+    row.size == solution.size + 1 and dot(row, solution) == row[solution.size]
+  }
+}
+
+pub spec fn stretches(matrix: Matrix, vector: [Int], factor: Int) -> Bool {
+  vector.size == matrix.rows.size
+    and every at, row in matrix.rows { dot(row, vector) == factor * vector[at] }
+}
+
+spec fn is_bounded_direction(vector: [Int], size: Int, limit: Int) -> Bool {
+  vector.size == size and is_bounded(vector, limit) and any entry in vector { entry != 0 }
+}
+
+spec fn is_bounded(entries: [Int], limit: Int) -> Bool {
+  every entry in entries { -limit <= entry <= limit }
+}
+
+pub spec fn dot(row: [Int], vector: [Int]) -> Int {
+  range_list(0, min(row.size, vector.size)).sum(at => row[at] * vector[at])
+}
 
 // Taking the steps in order turns `start` into `end`.
 pub spec fn leads_to(start: Matrix, steps: [Step], end: Matrix) -> Bool {

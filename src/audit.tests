@@ -1,0 +1,24 @@
+import ./answer { Eigenspace }
+import ./matrix { Vector, matrix_of }
+
+fn passes(null_vector: Vector, eigenvector: Vector, limit: Int = 4) -> Bool {
+  space = Eigenspace { value: 5, multiplicity: 1, vectors: [eigenvector] }
+  answer = Answer { rank: 1, determinant: none, null_space: [null_vector], eigenspaces: [space] }
+  passes_audit(matrix_of([[1, 2], [2, 4]]), answer, columns: 2, limit)
+}
+
+test "the audit passes a right answer, and no wrong one" {
+  expect passes([2, -1], [1, 2])
+  expect not passes([2, -1], [1, 2], limit: 3)
+  expect not passes(each([2, 1], [0, 0], [6, -3]), [1, 2])
+  expect not passes([2, -1], each([2, -1], [0, 0], [3, 6]))
+  expect not passes([2, -1], [1])
+}
+
+test "a solution has to meet every equation, within the limit" {
+  system = matrix_of([[1, 1, 3], [1, -1, 1]])
+  expect is_solution(system, [2, 1], limit: 2)
+  expect not is_solution(system, [2, 1], limit: 1)
+  expect not is_solution(system, [1, 2], limit: 9)
+  expect not is_solution(system, [1], limit: 9)
+}
