@@ -13,7 +13,7 @@ import ./src/matrix
 import ./src/meaning { answer_holds, solves }
 import ./src/plan { Plan }
 import ./src/problem
-import ./src/request
+import ./src/request { allows_rank }
 import ./src/scramble { scramble }
 import ./src/simple_form { SimpleForm }
 import ./src/step
@@ -51,6 +51,17 @@ pub fn draw_matrix(wanted: Request, seed: Int, max_attempts: Size = default_atte
     answer_holds(result.matrix, result.answer, wanted.columns, wanted.max_entry)
   }
 
+  claim if every rank: Int { not allows_rank(wanted, none, rank) } { fails Contradiction }
+  claim if fails Contradiction(_) { random.new never called }
+
+  // Nobody is handed a singular matrix that's said to have a nonzero determinant.
+  claim if wanted.determinant is some(value)
+      and value != 0
+      and wanted.rank is some(asked)
+      and asked < wanted.rows {
+    fails Contradiction
+  }
+
   draft = search(Plan.of(wanted), seed, max_attempts)
   Problem {
     matrix: draft.matrix,
@@ -75,6 +86,9 @@ pub fn draw_system(
   claim if succeeds and result.solution is some(solution) {
     solves(result.augmented, solution, wanted.max_entry)
   }
+
+  claim if every rank: Int { not allows_rank(wanted, solutions, rank) } { fails Contradiction }
+  claim if fails Contradiction(_) { random.new never called }
 
   draft = search(Plan.of(wanted, solutions), seed, max_attempts)
   System {

@@ -1,7 +1,7 @@
 // Refuses a contradictory request, and settles what a sound one leaves open. Nothing here is
 // random.
 import big { Integer }
-import ./request { Contradiction, Request, Solutions }
+import ./request { Contradiction, Request, Solutions, allows_rank }
 import ./spectrum { product_of }
 
 // Drawing takes a Plan, and only this module can make one.
@@ -17,6 +17,16 @@ pub type Plan {
 }
 
 pub fn Plan.of(request: Request, solutions: Solutions? = none) -> Plan fails Contradiction {
+  claim if succeeds { allows_rank(request, solutions, result.rank) }
+
+  // The rank is only blamed if there's none that would do.
+  claim if fails :rank_out_of_range
+      or fails :determinant_against_rank
+      or fails :eigenvalues_against_rank
+      or fails :solutions_against_rank {
+    every candidate: Int { not allows_rank(request, solutions, candidate) }
+  }
+
   Request { rows, columns, max_entry, determinant, eigenvalues, .. } = request
   check_shape(request)
   ranks = allowed_ranks(request, solutions)

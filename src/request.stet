@@ -45,3 +45,24 @@ pub Contradiction is Shown {
     }
   }
 }
+
+// What linear algebra asks of the rank of any matrix that meets the request.
+pub spec fn allows_rank(request: Request, solutions: Solutions?, rank: Int) -> Bool {
+  fits_shape = 0 <= rank <= request.rows and rank <= request.columns
+  fits_rank = request.rank is none or (request.rank is some(asked) and asked == rank)
+  is_singular = rank < request.rows
+  fits_determinant = request.determinant is none or (request.determinant == 0) == is_singular
+  fits_eigenvalues = match request.eigenvalues {
+    some(values) => values.has(0) == is_singular and rank >= values.count(value => value != 0)
+    none => true
+  }
+
+  fits_solutions = match solutions {
+    some(:exactly_one) => rank == request.columns
+    some(:infinitely_many) => rank < request.columns
+    some(:no_solution) => rank < request.rows
+    none => true
+  }
+
+  fits_shape and fits_rank and fits_determinant and fits_eigenvalues and fits_solutions
+}
