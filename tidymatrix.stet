@@ -9,6 +9,7 @@ import ./src/answer
 import ./src/audit { is_solution, passes_audit }
 import ./src/dice { Dice }
 import ./src/draft { Draft }
+import ./src/giveaway { has_bare_column }
 import ./src/matrix
 import ./src/meaning { answer_holds, solves }
 import ./src/plan { Plan }
@@ -100,16 +101,25 @@ pub fn draw_system(
   }
 }
 
+// A column can show an eigenvalue too. A tight limit may leave no way around that, so the search
+// settles for such a matrix once it has found this many.
+const bare_drafts_to_try = 16
+
 // Draws simple forms until one of them can be hidden within the limit.
 fn search(plan: Plan, seed: Int, max_attempts: Size) -> Draft fails NotFound {
-  var rng = random.new(seed)
+  var rng = random.new(seed), second_best: Draft? = none, bare_count = 0
   for attempt in 0..max_attempts {
     var dice = Dice.new(random.new(rng.next()), plan.max_entry, attempt)
     form = SimpleForm.draw(plan, edit dice) else continue
-    if scramble(plan, form, edit rng) is some(draft) { return draft }
+    draft = scramble(plan, form, edit rng) else continue
+    if plan.eigenvalues is none or not has_bare_column(draft.matrix.rows) { return draft }
+
+    second_best = draft
+    bare_count += 1
+    if bare_count == bare_drafts_to_try { break }
   }
 
-  fail NotFound { attempts: max_attempts }
+  second_best else fail NotFound { attempts: max_attempts }
 }
 
 fn audited_answer(draft: Draft, wanted: Request) -> Answer {

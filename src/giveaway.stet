@@ -30,3 +30,8 @@ pub fn is_multiple(first: [Int], second: [Int]) -> Bool {
   second[lead] != 0
     and first.size.all_below(at => i128(first[at]) * second[lead] == i128(second[at]) * first[lead])
 }
+
+// Whether a column is blank apart from its diagonal entry, which then has to be an eigenvalue.
+pub fn has_bare_column(rows: [Vector]) -> Bool {
+  rows.size.any_below(column => rows.size.all_below(row => row == column or rows[row][column] == 0))
+}

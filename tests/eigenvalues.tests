@@ -40,6 +40,20 @@ test "a repeated eigenvalue has a full set of eigenvectors, unless it's the only
   expect vector_counts(checked_answer([0, 0, 0])) == [1]
 }
 
+test "with room to spare, no column shows an eigenvalue" {
+  request = Request { rows: 3, columns: 3, max_entry: 9, eigenvalues: [each(0, 2), 2, 5] }
+  for seed in 0..100 {
+    matrix = draw_matrix(request, seed).matrix
+    for at in 0..3 {
+      expect matrix.rows[(at + 1) % 3][at] != 0 or matrix.rows[(at + 2) % 3][at] != 0
+    }
+  }
+}
+
+test "a single entry is its own eigenvalue" {
+  expect checked_answer([-7]).eigenspaces[0].vectors == [[1]]
+}
+
 test "zero eigenvalues go with each rank that they allow" {
   _ = checked_answer([0, 0, 0, 0], rank: each(0..=3))
   _ = checked_answer([0, 0, 0, -2], rank: each(1..=3))
