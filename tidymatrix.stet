@@ -102,21 +102,21 @@ pub fn draw_system(
 }
 
 // A column can show an eigenvalue too. A tight limit may leave no way around that, so the search
-// settles for such a matrix once it has found this many.
-const bare_drafts_to_try = 16
+// settles for such a matrix if this many more attempts find no better.
+const extra_attempts = 20
 
 // Draws simple forms until one of them can be hidden within the limit.
 fn search(plan: Plan, seed: Int, max_attempts: Size) -> Draft fails NotFound {
-  var rng = random.new(seed), second_best: Draft? = none, bare_count = 0
+  var rng = random.new(seed), second_best: Draft? = none, extras_made = 0
   for attempt in 0..max_attempts {
+    if second_best is not none { extras_made += 1 }
+    if extras_made > extra_attempts { break }
+
     var dice = Dice.new(random.new(rng.next()), plan.max_entry, attempt)
     form = SimpleForm.draw(plan, edit dice) else continue
     draft = scramble(plan, form, edit rng) else continue
     if plan.eigenvalues is none or not has_bare_column(draft.matrix.rows) { return draft }
-
     second_best = draft
-    bare_count += 1
-    if bare_count == bare_drafts_to_try { break }
   }
 
   second_best else fail NotFound { attempts: max_attempts }

@@ -42,9 +42,10 @@ pub fn Dice.remainder_of(edit self, modulus: i128) -> Int {
   if half == 0 { 0 } else { @sign() * (@rng.below(half) + @rng.below(2)) }
 }
 
-// Returns an entry to join two eigenvalues that are `gap` apart.
-pub fn Dice.coupling(edit self, gap: i128) -> Int {
-  if not @rng.chance(@coupling_chance) { return 0 }
+// Returns an entry to join two eigenvalues that are `gap` apart. Whatever the matrix's size, a row
+// gets about one at most, since each multiplies the size of some eigenvectors.
+pub fn Dice.coupling(edit self, gap: i128, size: Int) -> Int {
+  if not @rng.chance(@coupling_chance * min(2.0 / F64(size - 1), 1.0)) { return 0 }
 
   // A simple fraction of the gap keeps the eigenvectors small.
   parts = @rng.between(2, largest_tidy)

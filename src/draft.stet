@@ -110,7 +110,7 @@ fn take_back(edit matrix: Matrix, step: Step) {
 }
 
 // Measures how far the entries that an addition changes are beyond the limit. It's 0 if none is.
-fn Draft.excess_around(self, target: Size, source: Size) -> F64 {
+pub fn Draft.excess_around(self, target: Size, source: Size) -> F64 {
   var sum = 0.0
   for entry in @matrix.rows[target] { sum += @excess(entry) }
   if @keeps_eigenvalues() {

@@ -46,7 +46,7 @@ fn triangle(order: [Eigenvalue], edit dice: Dice) -> Matrix {
       // beside it, and so never reach [[3, 4], [4, -3]].
       for row in 0..start {
         gap = i128(eigenvalue.value) - matrix.rows[row][row]
-        matrix.set(row, column, dice.coupling(gap))
+        matrix.set(row, column, dice.coupling(gap, size))
       }
     }
 

@@ -70,6 +70,8 @@ fn small_multiple(edit rng: Rng) -> Int { multiples[rng.below(multiples.size)] }
 
 // Makes a small addition that brings the entries nearer to the limit, if there is one.
 fn spread(edit draft: Draft, target: Size, source: Size) {
+  if draft.excess_around(target, source) == 0.0 { return }
+
   for times in [1, -1, 2, -2, 3, -3] {
     if draft.try_addition(target, source, times, (before, after) => after < before) { return }
   }

@@ -64,6 +64,10 @@ test "a determinant past 64 bits is still exact" {
   expect answer.determinant?.decimal() == "51090942171709440000"
 }
 
+test "a large matrix can have eigenvalues right up to the limit" {
+  _ = checked_answer(List.filled_by(25, at => at % 19 - 9))
+}
+
 test "huge eigenvalues don't overflow" {
   _ = checked_answer([Int.max_value(), each(1, Int.max_value() / -2)], max_entry: Int.max_value())
 }
