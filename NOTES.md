@@ -12,3 +12,13 @@
 4. Undoing the recorded steps gives me back the simple form.
 5. A request that contradicts itself is refused before anything is drawn, and one that some matrix meets is never called contradictory.
 6. No row gives the answer away, unless the rank or shape that I asked for forces it.
+
+## Other rules that a user would notice
+- A rank that's left out is the highest that the request allows. With eigenvalues it's the lowest, so that 0 has a full set of eigenvectors, unless they're all 0.
+- A repeated eigenvalue has a full set of eigenvectors. If it's the only eigenvalue it has just one, since a full set would make the matrix a multiple of the identity. For 0, a requested rank decides.
+- A square matrix of full rank gets a determinant from -10 to 10, unless a determinant or eigenvalues were asked for.
+- The limit is a ceiling, and a generous one doesn't bring entries near it. It has to be at least 1, even at rank 0.
+- Without eigenvalues, the pivots are in the first columns, and the solution has its free unknowns at 0.
+- Above rank 1, no row of a reduced simple form is left in the problem.
+- A column that shows an eigenvalue, by being blank off the diagonal, is avoided but not ruled out.
+- Rows and columns count from 0 in data, and from 1 in what's printed.

@@ -1,3 +1,78 @@
 # tidymatrix
 
-Draws small whole-number matrices and systems of equations, along with their exact answers. SPEC.md says what's being built.
+A Stet package that draws small whole-number matrices and systems of equations with a chosen rank, determinant or eigenvalues, along with their exact answers. It's for worksheets, exams and numerical tests. Each problem starts as a simple form whose answer can be read off, and is scrambled by random reversible steps.
+
+Add it to your project with `stet add PATH_TO_THIS_FOLDER local/tidymatrix`.
+
+```stet
+import local/tidymatrix { Request, draw_matrix, draw_system }
+
+fn main() {
+  square = Request { rows: 3, columns: 3, max_entry: 9 }
+
+  problem = draw_matrix(Request { ..square, eigenvalues: [1, 2, 4] }, seed: 1)
+  Console.print("{problem.matrix}")
+  for space in problem.answer.eigenspaces { Console.print("{space.value}: {space.vectors}") }
+
+  system = draw_system(Request { ..square, determinant: 5 }, :exactly_one, seed: 1)
+  Console.print("{system}")
+  if system.solution is some(solution) { Console.print("x = {solution}") }
+}
+```
+```text
+-5  -5  -4
+ 0   8   2
+ 9  -3   4
+1: [[3, 2, -7]]
+2: [[1, 1, -3]]
+4: [[1, 3, -6]]
+5 x2 - x3 = 4
+-5 x1 + 8 x2 + 2 x3 = 0
+-5 x1 + 4 x2 + 3 x3 = -3
+x = [2, 1, 1]
+```
+The same request and seed give the same problem. For a fresh one each run, pass `Random.below(1_000_000)`. [demo/main.stet](demo/main.stet) prints a worksheet and its key: build it with `stet build demo/main.stet -o tmp/demo`, and run `tmp/demo 7`.
+
+## Asking
+A `Request` has `rows`, `columns` and `max_entry`, which limits the size of every entry of the problem and of its answer's vectors. It may also have any of `rank`, `determinant` and `eigenvalues` (all of them, with repeats).
+
+`draw_matrix(request, seed)` returns a `Problem`. `draw_system(request, solutions, seed)` returns a `System` whose coefficients meet the request, where `solutions` is `:exactly_one`, `:infinitely_many` or `:no_solution`.
+
+## What you get
+| Field | What it holds |
+|-|-|
+| `matrix`, in a Problem | The matrix. An entry is `matrix.rows[i][j]`. |
+| `augmented`, in a System | The coefficients and then the right side, which `coefficients()` and `right_side()` give apart |
+| `solution`, in a System | A whole-number solution, or none if there's no solution |
+| `answer.rank` | The rank |
+| `answer.determinant` | A `big.Integer`, since eigenvalues can multiply past 64 bits, or none if the matrix isn't square |
+| `answer.null_space` | A basis of the null space. Add any mix of these to a solution to get the others. |
+| `answer.eigenspaces` | Each requested eigenvalue's `value`, `multiplicity` and basis of `vectors` |
+| `simple_form` | The triangular or reduced matrix that it started from, which may exceed `max_entry` |
+| `steps` | The additions, swaps and negations that lead from there to the problem. They're on rows alone, unless you asked for eigenvalues. |
+
+`problem.matrix.undo(problem.steps)` gives the simple form, and `apply` goes the other way. Matrices, systems and steps all print, so `"{step.inverse()}"` for each step in reverse is a worked reduction, though seldom the shortest.
+
+No row is all zeros, has just one nonzero entry, or is a multiple of another, except where the rank or the shape forces that. NOTES.md has the details.
+
+## Failures
+- **`Contradiction`** means that the request can't be met, and says why. An example is a nonzero determinant with deficient rank.
+- **`NotFound`** means that the search gave up, after `max_attempts` simple forms (an optional last argument, 2,000 by default). Either nothing within the limit is free of giveaways, or so little is that the search missed it. A larger `max_entry` is the cure.
+
+A classroom problem usually takes under a millisecond, and a 100 by 100 one from milliseconds to seconds. Giving up is slower, and can take minutes at 30 rows or more, so lower `max_attempts` there. Large matrices come out with many zeros.
+
+## What's proved, checked and tested
+**Proved,** for every call that returns or fails:
+- Undoing the recorded steps restores the simple form exactly, with no overflow on the way.
+- If no rank fits the shape, the rank, the determinant, the zero eigenvalues and the number of solutions all at once, the request is refused. A refusal blames the rank only if none fits.
+- Every refusal comes before a random generator is made.
+
+**Checked on every call,** by multiplying out in exact arithmetic. It's proved that nothing is returned without passing, and a problem that didn't pass would cause a panic.
+- No entry of the problem, or of a vector in its answer, exceeds the limit.
+- The solution meets every equation, each null vector goes to zero, and each eigenvector is stretched by its eigenvalue.
+
+**Only tested,** mostly against separate big-integer elimination:
+- The size, rank, determinant, eigenvalues and number of solutions are the ones that you asked for, and the answer's bases are independent and complete.
+- There are no giveaway rows.
+- The other refusals are right, such as a determinant that's too large for the limit, or isn't the product of the eigenvalues.
+- The search finds ordinary problems, and doesn't panic.
