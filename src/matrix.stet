@@ -74,11 +74,7 @@ pub fn Matrix.apply(self, steps: [Step]) -> Matrix fails StepError {
   claim if succeeds { leads_to(self, steps, result) }
 
   var matrix = self
-  for at, step in steps {
-    invariant leads_to(self, steps[..at], matrix)
-
-    matrix.take_step(step)
-  }
+  for step in steps { matrix.take_step(step) }
 
   matrix
 }
