@@ -1,10 +1,13 @@
 // The rules in NOTES.md, checked from the outside with none of the package's own helpers.
 import big { Integer }
-import tidymatrix { Answer, Problem, Request, Solutions, System, Vector }
+import tidymatrix { Answer, Problem, Request, Solutions, Step, System, Vector }
 import ../src/oracle
 
 pub fn check_problem(request: Request, problem: Problem) {
   check_matrix(request, problem.matrix.rows, problem.answer)
+  check_origin(
+    request, problem.simple_form.rows, problem.steps, problem.matrix.rows, problem.answer,
+  )
   expect problem.matrix.undo(problem.steps) == problem.simple_form
   expect problem.simple_form.apply(problem.steps) == problem.matrix
 }
@@ -15,6 +18,8 @@ pub fn check_system(request: Request, solutions: Solutions, system: System) {
   check_matrix(request, rows, system.answer)
   expect right_side.all(entry => -request.max_entry <= entry <= request.max_entry)
   for at, row in rows { expect system.augmented.rows[at] == row + [right_side[at]] }
+  form = system.simple_form.rows.map(row => copy row[..request.columns])
+  check_origin(request, form, system.steps, rows, system.answer)
   expect system.augmented.undo(system.steps) == system.simple_form
   expect system.simple_form.apply(system.steps) == system.augmented
 
@@ -108,4 +113,39 @@ fn check_no_giveaways(request: Request, rows: [Vector], rank: Int) {
       }
     }
   }
+}
+
+// The simple form really is simple, and the steps are of the kind that keeps its answer.
+fn check_origin(request: Request, form: [Vector], steps: [Step], rows: [Vector], answer: Answer) {
+  if request.eigenvalues is some(values) {
+    check_triangular(form)
+    expect List.filled_by(form.size, at => form[at][at]).sorted() == values.sorted()
+  } else {
+    expect steps.all(step => step is :rows(_))
+    if answer.rank == request.rows and answer.rank == request.columns {
+      check_triangular(form)
+      if request.determinant is none { expect answer.determinant?.to_int() is some(-10..=10) }
+    } else {
+      check_reduced(form, rows, answer.rank)
+    }
+  }
+
+  if answer.rank > 0 and request.rows > 1 { expect form != rows }
+}
+
+fn check_triangular(form: [Vector]) {
+  for at, row in form { expect row[..at].all(entry => entry == 0) }
+}
+
+// The form starts with an identity matrix and ends in rows of zeros. Above rank 1, the problem has
+// none of its other rows.
+fn check_reduced(form: [Vector], rows: [Vector], rank: Int) {
+  for at, pivot_row in form[..rank] {
+    expect pivot_row[..rank] == List.filled_by(rank, column => Int(column == at))
+    if rank > 1 {
+      expect rows.all(row => oracle.rank_of([row, pivot_row]) == 2)
+    }
+  }
+
+  for row in form[rank..] { expect row.all(entry => entry == 0) }
 }
