@@ -4,7 +4,17 @@ import random { Rng }
 // Numbers up to this are easy to work with by hand, so a generous limit doesn't bring larger ones.
 const largest_tidy = 5
 
-pub type Dice { rng: Rng, largest: Int, zero_chance: F64, coupling_chance: F64 }
+// By this many attempts, the usual kind of form has probably met an obstacle and not just bad luck.
+const late_attempt = 50
+
+pub type Dice {
+  rng: Rng,
+  largest: Int,
+  zero_chance: F64,
+  coupling_chance: F64,
+  // Whether to try a less usual kind of form, as every other late attempt does.
+  pub readonly is_unusual: Bool,
+}
 
 // Dense forms make the best problems, but only sparse ones fit a tight limit. So each attempt gets
 // dice of its own, and those of a later one may roll more zeros.
@@ -14,7 +24,8 @@ pub fn Dice.new(take rng: Rng, max_entry: Int, attempt: Int) -> Dice {
 
   // Likewise, a diagonal form has the simplest eigenvectors, so it's tried first.
   coupling_chance = rng.float().powi(2) * min(F64(attempt) / 20.0, 1.0)
-  Dice { rng, largest, zero_chance, coupling_chance }
+  is_unusual = attempt >= late_attempt and attempt % 2 == 1
+  Dice { rng, largest, zero_chance, coupling_chance, is_unusual }
 }
 
 pub fn Dice.below(edit self, count: Int) -> Int { @rng.below(count) }

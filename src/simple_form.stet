@@ -16,20 +16,28 @@ pub fn SimpleForm.draw(plan: Plan, edit dice: Dice) -> SimpleForm? {
   if plan.solutions is none { form } else { with_right_side(form, plan, edit dice) }
 }
 
-// Picks a solution, whose free unknowns are 0, and works the right side out from it.
+// Picks a solution, and works the right side out from it. Returns none if that won't do.
 fn with_right_side(form: SimpleForm, plan: Plan, edit dice: Dice) -> SimpleForm? {
-  solution = dice.vector(plan.rank) + List.filled(plan.columns - plan.rank, 0)
+  // The free unknowns are usually 0. But with the eigenvalues 5 and 0, that makes the right side 5
+  // times an eigenvector, which is past a limit of 9 as soon as the rows differ.
+  uses_free = dice.is_unusual and plan.eigenvalues is not none
+  used = if uses_free { plan.columns } else { plan.rank }
+  solution = dice.vector(used) + List.filled(plan.columns - used, 0)
   var matrix = Matrix.zeros(plan.rows, plan.columns + 1)
   for row, entries in form.matrix.rows {
     for column, entry in entries { matrix.set(row, column, entry) }
     matrix.set(row, plan.columns, try Int.of(try checked_dot(entries, solution)))
   }
 
-  if plan.solutions != :no_solution { return SimpleForm { matrix, answer: form.answer, solution } }
+  if plan.solutions == :no_solution {
+    // The rank is below the number of rows, so the last equation reads 0 = 0 until this spoils it.
+    matrix.set(plan.rows - 1, plan.columns, dice.nonzero())
+    return SimpleForm { matrix, answer: form.answer }
+  }
 
-  // The rank is below the number of rows, so the last equation reads 0 = 0 until this spoils it.
-  matrix.set(plan.rows - 1, plan.columns, dice.nonzero())
-  SimpleForm { matrix, answer: form.answer }
+  // A right side of zeros always fits, so it would crowd out the better ones.
+  if uses_free and matrix.column(plan.columns).all(entry => entry == 0) { return none }
+  SimpleForm { matrix, answer: form.answer, solution }
 }
 
 fn left_side(plan: Plan, edit dice: Dice) -> SimpleForm? {

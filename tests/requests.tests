@@ -1,6 +1,9 @@
 // Tries requests that nobody picked by hand.
-import tidymatrix { NotFound, Request, Solutions, Vector, draw_matrix, draw_system }
+import tidymatrix {
+  Contradiction, NotFound, Request, Solutions, Vector, default_attempts, draw_matrix, draw_system,
+}
 import ../src/oracle
+import ./refusals { reasons_against }
 import ./rules { check_problem, check_system, solutions_of }
 
 type Side = Int where 1 <= it <= 5
@@ -51,12 +54,40 @@ test "the eigenvalues of a small 2 by 2 matrix are never refused" {
   }
 }
 
-// The other tests say which requests have to succeed. Here a failure is fine, and a panic isn't.
+// A contradictory request has to be refused, for a true reason. Any other has to give a problem
+// that keeps every rule, unless its limit is tight and the search gives up.
+fn check_outcome(request: Request, solutions: Solutions?, seed: Int) {
+  reasons = reasons_against(request, solutions)
+  max_attempts = if has_room(request) { default_attempts } else { 30 }
+  draw_and_check(request, solutions, seed, max_attempts) catch error {
+    match error {
+      Contradiction(reason) => expect reasons.has(reason)
+      NotFound(_) => expect reasons.is_empty() and not has_room(request)
+    }
+
+    return
+  }
+
+  expect reasons.is_empty()
+}
+
+fn draw_and_check(request: Request, solutions: Solutions?, seed: Int, max_attempts: Size) {
+  if solutions is some(count) {
+    check_system(request, count, draw_system(request, count, seed, max_attempts))
+  } else {
+    check_problem(request, draw_matrix(request, seed, max_attempts))
+  }
+}
+
+// Whether the limit is at least 9, and three times the determinant and each eigenvalue.
+fn has_room(request: Request) -> Bool {
+  sizes = (request.eigenvalues else []) + [request.determinant else 0, 3]
+  sizes.all(size => 3 * i128(size).abs() <= request.max_entry)
+}
+
 fn check_whatever_is_drawn(request: Request, solutions: Solutions, seed: Int) {
-  problem = draw_matrix(request, seed, max_attempts: 30) catch _ { return }
-  check_problem(request, problem)
-  system = draw_system(request, solutions, seed, max_attempts: 30) catch _ { return }
-  check_system(request, solutions, system)
+  check_outcome(request, none, seed)
+  check_outcome(request, solutions, seed)
 }
 
 test "whatever is drawn for a rank keeps every rule" (
@@ -90,4 +121,37 @@ test "whatever is drawn for eigenvalues keeps every rule" (
 ) {
   request = Request { rows: size, columns: size, max_entry, eigenvalues: copy values[..size] }
   check_whatever_is_drawn(request, solutions, seed)
+}
+
+type Roomy = Int where 9 <= it <= 99
+
+// Eigenvalues of any size seldom fit their limit, or repeat.
+test "small eigenvalues are drawn with any rank that they allow" (
+  size: Side,
+  max_entry: Roomy,
+  values: [Small; 5],
+  solutions: Solutions,
+  seed: Int,
+) {
+  eigenvalues = values[..size].map(value => Int(value))
+  for rank in 0..=size {
+    request = Request { rows: size, columns: size, max_entry, rank, eigenvalues }
+    check_whatever_is_drawn(request, solutions, seed)
+  }
+}
+
+test "every mix of small properties is drawn, or refused for a true reason" {
+  (rows, columns, max_entry) = (each(0..=3), each(0..=3), each(0, 1, 9))
+  ranks: List<Int?> = [none, -1, 0, 1, 2, 3]
+  determinants: List<Int?> = [none, 0, -2, 3]
+  spectra: List<List<Int>?> = [none, [], [0], [-2], [0, 0], [1, -2], [0, 3, 0], [1, 1, 3]]
+  counts: List<Solutions?> = [none, :exactly_one, :infinitely_many, :no_solution]
+  for rank in ranks {
+    for determinant in determinants {
+      for eigenvalues in spectra {
+        request = Request { rows, columns, max_entry, rank, determinant, eigenvalues }
+        for solutions in counts { check_outcome(request, solutions, seed: 1) }
+      }
+    }
+  }
 }
