@@ -54,6 +54,87 @@ test "the eigenvalues of a small 2 by 2 matrix are never refused" {
   }
 }
 
+// Checks that the matrix's own properties are accepted, alone and with each kind of right side.
+fn check_not_refused(rows: [Vector], eigenvalues: [Int]) {
+  full = Request { ..request_met_by(rows), eigenvalues }
+  for request in [full, Request { ..full, rank: none, determinant: none }] {
+    expect draw_matrix(request, seed: 0, max_attempts: 0) fails NotFound { .. }
+  }
+
+  for marked in 0..=rows.size {
+    augmented = List.filled_by(rows.size, at => rows[at] + [Int(at == marked)])
+    solutions = solutions_of(rows, augmented)
+    expect draw_system(full, solutions, seed: 0, max_attempts: 0) fails NotFound { .. }
+  }
+}
+
+// Returns the roots of a 3 by 3 matrix's characteristic polynomial, if they're all from -3 to 3.
+fn small_eigenvalues(rows: [Vector]) -> List<Int>? {
+  [[a, b, c], [d, e, f], [g, h, i]] = rows else panic("the matrix is 3 by 3")
+  minors = a * e - b * d + a * i - c * g + e * i - f * h
+  determinant = a * (e * i - f * h) - b * (d * i - f * g) + c * (d * h - e * g)
+  for x in -3..=3 {
+    for y in x..=3 {
+      z = a + e + i - x - y
+      if x * y + y * z + z * x == minors and x * y * z == determinant { return [x, y, z] }
+    }
+  }
+
+  none
+}
+
+test "no 3 by 3 matrix of signs and zeros has its properties refused" {
+  first: Vector = [each(-1..=1), each(-1..=1), each(-1..=1)]
+  others: List<Vector> = List.filled_by(27, code => [code % 3 - 1, code / 3 % 3 - 1, code / 9 - 1])
+  for second in others {
+    for third in others {
+      rows: List<Vector> = [first, second, third]
+      expect draw_matrix(request_met_by(rows), seed: 0, max_attempts: 0) fails NotFound { .. }
+      if small_eigenvalues(rows) is some(values) { check_not_refused(rows, values) }
+    }
+  }
+}
+
+type Line = Int where 0 <= it < 5
+type Additions = List<(Line, Line, Bool)> where it.size <= 6
+
+test "the eigenvalues of a disguised triangular matrix are never refused" (
+  size: Side,
+  entries: [[Small; 5]; 5],
+  additions: Additions,
+) {
+  var rows = List.filled_by(size, at => List.filled(at, 0) + entries[at][at..size].map(x => Int(x)))
+  values = List.filled_by(size, at => rows[at][at])
+  for (target, source, is_positive) in additions {
+    if target == source or max(target, source) >= size { continue }
+    sign = if is_positive { 1 } else { -1 }
+    for at in 0..size { rows[target][at] += sign * rows[source][at] }
+    for edit row in rows { row[source] -= sign * row[target] }
+  }
+
+  check_not_refused(rows, values)
+}
+
+test "matrices that reach the bounds on determinants and eigenvalues aren't refused" {
+  (root, entry) = (each(2, 4), each(1, 3, -3))
+  size = root * root
+
+  // Sylvester's matrix has the largest determinant, and the largest eigenvalues that cancel.
+  sylvester = List.filled_by(size, row => {
+    List.filled_by(size, column => if (row & column).count_ones() % 2 == 0 {
+      entry
+    } else {
+      -entry
+    })
+  })
+
+  check_not_refused(sylvester, List.filled_by(size, at => entry * root * (at % 2 * 2 - 1)))
+
+  // A constant matrix has the largest single eigenvalue.
+  constant = List.filled(size, List.filled(size, entry))
+  check_not_refused(constant, List.filled(size - 1, 0) + [size * entry])
+}
+
 // A contradictory request has to be refused, for a true reason. Any other has to give a problem
 // that keeps every rule, unless its limit is tight and the search gives up.
 fn check_outcome(request: Request, solutions: Solutions?, seed: Int) {
