@@ -14,7 +14,7 @@ import ./src/matrix
 import ./src/meaning { answer_holds, solves }
 import ./src/plan { Plan }
 import ./src/problem
-import ./src/request { allows_rank }
+import ./src/request { allows_rank, is_consistent, is_true_reason }
 import ./src/scramble { scramble }
 import ./src/simple_form { SimpleForm }
 import ./src/step
@@ -53,6 +53,8 @@ pub fn draw_matrix(wanted: Request, seed: Int, max_attempts: Size = default_atte
   }
 
   claim if every rank: Int { not allows_rank(wanted, none, rank) } { fails Contradiction }
+  claim (fails Contradiction) == not is_consistent(wanted, none)
+  claim if fails Contradiction(reason) { is_true_reason(reason, wanted, none) }
   claim if fails Contradiction(_) { random.new never called }
 
   // Nobody is handed a singular matrix that's said to have a nonzero determinant.
@@ -89,6 +91,8 @@ pub fn draw_system(
   }
 
   claim if every rank: Int { not allows_rank(wanted, solutions, rank) } { fails Contradiction }
+  claim (fails Contradiction) == not is_consistent(wanted, solutions)
+  claim if fails Contradiction(reason) { is_true_reason(reason, wanted, solutions) }
   claim if fails Contradiction(_) { random.new never called }
 
   draft = search(Plan.of(wanted, solutions), seed, max_attempts)

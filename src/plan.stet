@@ -1,7 +1,10 @@
 // Refuses a contradictory request, and settles what a sound one leaves open. Nothing here is
 // random.
 import big { Integer }
-import ./request { Contradiction, Request, Solutions, allows_rank }
+import ./request {
+  Contradiction, Request, Solutions, allows_rank, is_consistent, is_true_reason, meets_hadamard,
+  meets_schur,
+}
 import ./spectrum { product_of }
 
 // Drawing takes a Plan, and only this module can make one.
@@ -19,6 +22,10 @@ pub type Plan {
 pub fn Plan.of(request: Request, solutions: Solutions? = none) -> Plan fails Contradiction {
   claim if succeeds { allows_rank(request, solutions, result.rank) }
 
+  // A request is refused exactly when there's a reason to, and the reason that's given is true.
+  claim succeeds == is_consistent(request, solutions)
+  claim if fails Contradiction(reason) { is_true_reason(reason, request, solutions) }
+
   // The rank is only blamed if there's none that would do.
   claim if fails :rank_out_of_range
       or fails :determinant_against_rank
@@ -31,7 +38,7 @@ pub fn Plan.of(request: Request, solutions: Solutions? = none) -> Plan fails Con
   check_shape(request)
   ranks = allowed_ranks(request, solutions)
   if eigenvalues is some(values) {
-    if determinant is some(asked) and product_of(values) != Integer.from_int(asked) {
+    if determinant is some(asked) and not product_of(values).sub_int(asked).is_zero() {
       fail :eigenvalues_against_determinant
     }
 
@@ -103,15 +110,42 @@ fn Ranks.between(self, low: Int, high: Int) -> Ranks? {
 
 // By Hadamard's bound, a determinant is no larger than the product of the rows' lengths.
 fn is_determinant_too_large(determinant: Int, size: Int, max_entry: Int) -> Bool {
+  proved require size >= 1, max_entry >= 1
+  claim result == not meets_hadamard(determinant, size, max_entry)
+
+  longest_row_squared = squared(max_entry).mul_int(size)
+
   // The bound is past every Int by 64 rows, so a higher power would only cost time.
-  squared(determinant).compare(squared(max_entry).mul_int(size).pow(min(size, 64))) > 0
+  proof high_powers_are_alike(determinant, size, max_entry, longest_row_squared.value())
+  squared(determinant).compare(longest_row_squared.pow(min(size, 64))) > 0
+}
+
+proof fn high_powers_are_alike(determinant: Int, size: Int, limit: Int, base: Int) {
+  require Int.min_value() <= determinant <= Int.max_value(), size >= 1, limit >= 1
+  require base == limit * limit * size
+  claim meets_hadamard(determinant, size, limit)
+    == (determinant * determinant <= base.power(min(size, 64)))
+
+  unfold meets_hadamard(determinant, size, limit)
+  if size > 64 {
+    prove base >= 64
+    power_grows_with_base(64, base, 64)
+    power_grows_with_exponent(base, 64, size)
+    prove Int(64).power(64) > 1 << 126
+    prove determinant * determinant <= 1 << 126
+  }
 }
 
 // Eigenvalues add up to the diagonal's sum. By Schur's bound, their squares add up to no more than
 // the entries' squares do.
 fn are_eigenvalues_too_large(values: [Int], max_entry: Int) -> Bool {
+  claim result == not meets_schur(values, max_entry)
+
   var sum = Integer.from_int(0), squares = Integer.from_int(0)
-  for value in values {
+  for at, value in values {
+    invariant sum.value() == values[..at].sum()
+    invariant squares.value() == values[..at].sum(each => each * each)
+
     sum = sum.add_int(value)
     squares = squares.add(squared(value))
   }
@@ -120,4 +154,8 @@ fn are_eigenvalues_too_large(values: [Int], max_entry: Int) -> Bool {
   sum.abs().compare(bound) > 0 or squares.compare(bound.pow(2)) > 0
 }
 
-fn squared(number: Int) -> Integer { Integer.from_int(number).pow(2) }
+fn squared(number: Int) -> Integer {
+  claim result.value() == number * number
+
+  Integer.from_int(number).pow(2)
+}

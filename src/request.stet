@@ -66,3 +66,46 @@ pub spec fn allows_rank(request: Request, solutions: Solutions?, rank: Int) -> B
 
   fits_shape and fits_rank and fits_determinant and fits_eigenvalues and fits_solutions
 }
+
+// No reason to refuse the request is true of it.
+pub spec fn is_consistent(request: Request, solutions: Solutions?) -> Bool {
+  every reason: Contradiction { not is_true_reason(reason, request, solutions) }
+}
+
+// What each reason for a refusal says about the request.
+pub spec fn is_true_reason(reason: Contradiction, request: Request, solutions: Solutions?) -> Bool {
+  Request { rows, columns, max_entry, determinant, eigenvalues, .. } = request
+  match reason {
+    :size_below_one => rows < 1 or columns < 1
+    :limit_below_one => max_entry < 1
+    :not_square => rows != columns and (determinant is not none or eigenvalues is not none)
+    :eigenvalues_against_size => eigenvalues is some(values) and values.size != rows
+    :eigenvalues_against_determinant =>
+      eigenvalues is some(values) and determinant is some(asked) and product(values) != asked
+    :determinant_beyond_limit =>
+      determinant is some(asked) and rows >= 1 and not meets_hadamard(asked, rows, max_entry)
+    :eigenvalues_beyond_limit => eigenvalues is some(values) and not meets_schur(values, max_entry)
+    :rank_out_of_range | :determinant_against_rank | :eigenvalues_against_rank
+      | :solutions_against_rank => every rank: Int { not allows_rank(request, solutions, rank) }
+  }
+}
+
+// Hadamard's bound: a determinant's square is at most the product of the rows' squared lengths.
+pub spec fn meets_hadamard(determinant: Int, size: Int, limit: Int) -> Bool {
+  opaque
+  determinant * determinant <= (limit * limit * size).power(size)
+}
+
+// Eigenvalues add up to the diagonal's sum, and by Schur's bound, their squares add up to at most
+// the entries' squares.
+pub spec fn meets_schur(values: [Int], limit: Int) -> Bool {
+  most = values.size * limit
+  -most <= values.sum() <= most and values.sum(value => value * value) <= most * most
+}
+
+pub spec fn product(values: [Int]) -> Int {
+  claim (result == 0) == values.has(0)
+
+  last = values.last() else return 1
+  product(values[..values.size - 1]) * last
+}

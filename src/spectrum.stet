@@ -1,5 +1,6 @@
 // The different eigenvalues of a matrix, and how many eigenvectors each has.
 import big { Integer }
+import ./request { product }
 
 pub data Eigenvalue { value: Int, multiplicity: Int, vector_count: Int }
   where 1 <= vector_count <= multiplicity
@@ -26,7 +27,14 @@ pub fn spectrum_of(values: [Int], rank: Int) -> List<Eigenvalue> {
 
 // This is the determinant, which outgrows an Int as early as the eigenvalues 1 to 21.
 pub fn product_of(values: [Int]) -> Integer {
-  var product = Integer.from_int(1)
-  for value in values { product = product.mul_int(value) }
-  product
+  claim result.value() == product(values)
+
+  var total = Integer.from_int(1)
+  for at, value in values {
+    invariant total.value() == product(values[..at])
+
+    total = total.mul_int(value)
+  }
+
+  total
 }
