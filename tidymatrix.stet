@@ -11,7 +11,8 @@ import ./src/dice { Dice }
 import ./src/draft { Draft }
 import ./src/giveaway { has_bare_column }
 import ./src/matrix
-import ./src/meaning { answer_holds, solves }
+import ./src/meaning { answer_holds, has_size, is_simple_start, solves }
+import ./src/origin { has_simple_start }
 import ./src/plan { Plan }
 import ./src/problem
 import ./src/request { allows_rank, is_consistent, is_true_reason }
@@ -47,6 +48,11 @@ pub const default_attempts = 2_000
 // Draws a matrix that meets the request. The same request and seed give the same problem.
 pub fn draw_matrix(wanted: Request, seed: Int, max_attempts: Size = default_attempts) -> Problem
     fails Contradiction | NotFound {
+  claim if succeeds { has_size(result.matrix, wanted.rows, wanted.columns) }
+  claim if succeeds {
+    is_simple_start(result.simple_form, result.steps, wanted, result.answer.rank)
+  }
+
   claim if succeeds { result.matrix.undo(result.steps) == result.simple_form }
   claim if succeeds {
     answer_holds(result.matrix, result.answer, wanted.columns, wanted.max_entry)
@@ -65,10 +71,11 @@ pub fn draw_matrix(wanted: Request, seed: Int, max_attempts: Size = default_atte
     fails Contradiction
   }
 
-  draft = search(Plan.of(wanted), seed, max_attempts)
+  plan = Plan.of(wanted)
+  draft = search(plan, seed, max_attempts)
   Problem {
     matrix: draft.matrix,
-    answer: audited_answer(draft, wanted),
+    answer: audited_answer(draft, wanted, plan),
     simple_form: draft.form.matrix,
     steps: draft.steps,
   }
@@ -81,6 +88,11 @@ pub fn draw_system(
   seed: Int,
   max_attempts: Size = default_attempts,
 ) -> System fails Contradiction | NotFound {
+  claim if succeeds { has_size(result.augmented, wanted.rows, wanted.columns + 1) }
+  claim if succeeds {
+    is_simple_start(result.simple_form, result.steps, wanted, result.answer.rank)
+  }
+
   claim if succeeds { result.augmented.undo(result.steps) == result.simple_form }
   claim if succeeds {
     answer_holds(result.augmented, result.answer, wanted.columns, wanted.max_entry)
@@ -95,11 +107,12 @@ pub fn draw_system(
   claim if fails Contradiction(reason) { is_true_reason(reason, wanted, solutions) }
   claim if fails Contradiction(_) { random.new never called }
 
-  draft = search(Plan.of(wanted, solutions), seed, max_attempts)
+  plan = Plan.of(wanted, solutions)
+  draft = search(plan, seed, max_attempts)
   System {
     augmented: draft.matrix,
     solution: audited_solution(draft, wanted),
-    answer: audited_answer(draft, wanted),
+    answer: audited_answer(draft, wanted, plan),
     simple_form: draft.form.matrix,
     steps: draft.steps,
   }
@@ -126,8 +139,17 @@ fn search(plan: Plan, seed: Int, max_attempts: Size) -> Draft fails NotFound {
   second_best else fail NotFound { attempts: max_attempts }
 }
 
-fn audited_answer(draft: Draft, wanted: Request) -> Answer {
+fn audited_answer(draft: Draft, wanted: Request, plan: Plan) -> Answer {
   found = draft.answer()
+  width = wanted.columns + Int(plan.solutions is not none)
+  if draft.matrix.rows.size != wanted.rows or draft.matrix.width != width {
+    panic("a form is drawn at the size that was asked for")
+  }
+
+  if not has_simple_start(draft.form.matrix, draft.steps, wanted, found.rank) {
+    panic("a form is simple, and is scrambled by steps that keep its answer")
+  }
+
   if not passes_audit(draft.matrix, found, wanted.columns, wanted.max_entry) {
     panic("scrambling keeps the answer true, and within the limit")
   }

@@ -1,6 +1,7 @@
 // What answers and steps mean, in exact arithmetic. Only claims use these definitions.
 import ./answer { Answer }
 import ./matrix { Matrix }
+import ./request { Request }
 import ./step { Operation, Step }
 
 // No entry is beyond the limit, the matrix sends each null vector to zero, and it stretches each
@@ -43,6 +44,55 @@ spec fn is_bounded(entries: [Int], limit: Int) -> Bool {
 
 pub spec fn dot(row: [Int], vector: [Int]) -> Int {
   range_list(0, min(row.size, vector.size)).sum(at => row[at] * vector[at])
+}
+
+pub spec fn has_size(matrix: Matrix, height: Int, width: Int) -> Bool {
+  matrix.rows.size == height and matrix.width == width
+}
+
+// The form shows its answer, and the steps are of a kind that keeps that answer. A system's right
+// side is left out.
+pub spec fn is_simple_start(form: Matrix, steps: [Step], wanted: Request, rank: Int) -> Bool {
+  Request { rows, columns, .. } = wanted
+  form.rows.size == rows and is_triangular(form, columns) and match wanted.eigenvalues {
+    some(values) =>
+      rows == columns and is_permutation(diagonal(form), values) and are_paired(steps, rows)
+    none =>
+      (rank == rows == columns or is_reduced(form, columns, rank)) and are_on_rows(steps, rows)
+  }
+}
+
+pub spec fn is_triangular(form: Matrix, columns: Int) -> Bool {
+  every row in 0..form.rows.size {
+    every column in 0..min(row, columns) { entry_at(form, row, column) == 0 }
+  }
+}
+
+// The form is in reduced row echelon form, with its pivots in its first `rank` columns.
+pub spec fn is_reduced(form: Matrix, columns: Int, rank: Int) -> Bool {
+  0 <= rank <= min(form.rows.size, columns) and every row in 0..form.rows.size {
+    every column in 0..columns {
+      entry = entry_at(form, row, column)
+      if row >= rank { entry == 0 } else { column >= rank or entry == Int(row == column) }
+    }
+  }
+}
+
+pub spec fn diagonal(form: Matrix) -> [Int] {
+  range_list(0, form.rows.size).map(at => entry_at(form, at, at))
+}
+
+pub spec fn are_on_rows(steps: [Step], height: Int) -> Bool {
+  every step in steps { step is :rows(operation) and operation.is_valid(height) }
+}
+
+// Each step on rows is followed by its counterpart on columns, and there are no others.
+pub spec fn are_paired(steps: [Step], size: Int) -> Bool {
+  steps.size % 2 == 0 and every pair in 0..steps.size / 2 {
+    steps[2 * pair] is :rows(operation)
+      and operation.is_valid(size)
+      and steps[2 * pair + 1] == :columns(operation.counterpart())
+  }
 }
 
 // Taking the steps in order turns `start` into `end`.

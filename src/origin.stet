@@ -1,0 +1,62 @@
+// Checks where a problem came from: a form that's simple, by steps that keep its answer.
+import ./matrix { Matrix }
+import ./meaning { are_on_rows, are_paired, diagonal, is_reduced, is_simple_start, is_triangular }
+import ./request { Request }
+import ./step { Step }
+
+pub fn has_simple_start(form: Matrix, steps: [Step], wanted: Request, rank: Int) -> Bool {
+  claim if result { is_simple_start(form, steps, wanted, rank) }
+
+  Request { rows, columns, .. } = wanted
+  if form.rows.size != rows or not (1 <= columns <= form.width) { return false }
+  if not is_zero_below_diagonal(form, columns) { return false }
+  if wanted.eigenvalues is some(values) {
+    return rows == columns
+      and diagonal_of(form).sorted() == values.sorted()
+      and come_in_pairs(steps, rows)
+  }
+
+  (rank == rows == columns or starts_with_identity(form, columns, rank))
+    and stay_on_rows(steps, rows)
+}
+
+pub fn diagonal_of(form: Matrix) -> List<Int> {
+  require form.rows.size <= form.width
+  claim result == diagonal(form)
+
+  List.filled_by(form.rows.size, at => form.rows[at][at])
+}
+
+fn is_zero_below_diagonal(form: Matrix, columns: Size) -> Bool {
+  require columns <= form.width
+  claim if result { is_triangular(form, columns) }
+
+  form.rows.size.all_below(row => min(row, columns).all_below(at => form.rows[row][at] == 0))
+}
+
+// Whether the first `rank` columns are an identity matrix's, and the rows after those are zeros.
+fn starts_with_identity(form: Matrix, columns: Size, rank: Int) -> Bool {
+  require columns <= form.width
+  claim if result { is_reduced(form, columns, rank) }
+
+  0 <= rank <= min(form.rows.size, columns) and form.rows.size.all_below(row => {
+    settled = if row < rank { rank } else { columns }
+    settled.all_below(at => form.rows[row][at] == Int(at == row and row < rank))
+  })
+}
+
+fn stay_on_rows(steps: [Step], height: Int) -> Bool {
+  claim if result { are_on_rows(steps, height) }
+
+  steps.all(step => step is :rows(operation) and operation.is_valid(height))
+}
+
+fn come_in_pairs(steps: [Step], size: Int) -> Bool {
+  claim if result { are_paired(steps, size) }
+
+  steps.size % 2 == 0 and (steps.size / 2).all_below(pair => {
+    steps[2 * pair] is :rows(operation)
+      and operation.is_valid(size)
+      and steps[2 * pair + 1] == :columns(operation.counterpart())
+  })
+}
