@@ -9,9 +9,9 @@ import ./src/answer
 import ./src/audit { is_solution, passes_audit }
 import ./src/dice { Dice }
 import ./src/draft { Draft }
-import ./src/giveaway { has_bare_column }
+import ./src/giveaway { has_bare_column, is_free_of_giveaways }
 import ./src/matrix
-import ./src/meaning { answer_holds, has_size, is_simple_start, solves }
+import ./src/meaning { answer_holds, has_no_giveaways, has_size, is_simple_start, solves }
 import ./src/origin { has_simple_start }
 import ./src/plan { Plan }
 import ./src/problem
@@ -53,6 +53,14 @@ pub fn draw_matrix(wanted: Request, seed: Int, max_attempts: Size = default_atte
     is_simple_start(result.simple_form, result.steps, wanted, result.answer.rank)
   }
 
+  claim if succeeds {
+    has_no_giveaways(result.matrix.rows, wanted.columns, result.answer.rank, wanted.max_entry)
+  }
+
+  claim if succeeds and wanted.rows > 1 and result.answer.rank > 0 {
+    result.matrix != result.simple_form
+  }
+
   claim if succeeds { result.matrix.undo(result.steps) == result.simple_form }
   claim if succeeds {
     answer_holds(result.matrix, result.answer, wanted.columns, wanted.max_entry)
@@ -91,6 +99,14 @@ pub fn draw_system(
   claim if succeeds { has_size(result.augmented, wanted.rows, wanted.columns + 1) }
   claim if succeeds {
     is_simple_start(result.simple_form, result.steps, wanted, result.answer.rank)
+  }
+
+  claim if succeeds {
+    has_no_giveaways(result.augmented.rows, wanted.columns, result.answer.rank, wanted.max_entry)
+  }
+
+  claim if succeeds and wanted.rows > 1 and result.answer.rank > 0 {
+    result.augmented != result.simple_form
   }
 
   claim if succeeds { result.augmented.undo(result.steps) == result.simple_form }
@@ -148,6 +164,13 @@ fn audited_answer(draft: Draft, wanted: Request, plan: Plan) -> Answer {
 
   if not has_simple_start(draft.form.matrix, draft.steps, wanted, found.rank) {
     panic("a form is simple, and is scrambled by steps that keep its answer")
+  }
+
+  is_unscrambled = wanted.rows > 1 and found.rank > 0 and draft.matrix == draft.form.matrix
+  if found.rank != plan.rank
+      or is_unscrambled
+      or not is_free_of_giveaways(draft.matrix.rows, plan) {
+    panic("scrambling hides the form, at the rank that was planned")
   }
 
   if not passes_audit(draft.matrix, found, wanted.columns, wanted.max_entry) {

@@ -1,10 +1,36 @@
 // Spots the rows that would let a student skip the work.
 import ./matrix { Vector }
+import ./meaning { are_unalike, differ, has_no_giveaways, hides_row }
 import ./plan { Plan }
+
+pub fn is_free_of_giveaways(rows: [Vector], plan: Plan) -> Bool {
+  claim if result {
+    has_no_giveaways(rows, plan.columns, plan.rank, plan.max_entry)
+  }
+
+  if rows.size != plan.rows or rows.any(row => row.size < plan.columns) { return false }
+  for at in 0..rows.size {
+    invariant plan.rank == 0 or every done in 0..at {
+      hides_row(rows, done, plan.columns, plan.rank, plan.max_entry)
+    }
+
+    if is_giveaway(rows, at, plan) { return false }
+  }
+
+  true
+}
 
 // Whether a row gives something away, leaving out a system's right side. What the plan's rank or
 // shape forces isn't held against it.
 pub fn is_giveaway(rows: [Vector], at: Int, plan: Plan) -> Bool {
+  require 0 <= at < rows.size
+  claim if not result
+      and plan.rank != 0
+      and rows.size == plan.rows
+      and (every row in rows { row.size >= plan.columns }) {
+    hides_row(rows, at, plan.columns, plan.rank, plan.max_entry)
+  }
+
   if plan.rank == 0 { return false }
 
   row = rows[at][..plan.columns]
@@ -15,6 +41,10 @@ pub fn is_giveaway(rows: [Vector], at: Int, plan: Plan) -> Bool {
 }
 
 fn is_too_alike(first: [Int], second: [Int], plan: Plan) -> Bool {
+  claim if not result and first.size == second.size and (any entry in second { entry != 0 }) {
+    are_unalike(first, second, plan.rank, plan.max_entry >= 2 * plan.rows)
+  }
+
   if plan.rank > 1 { return is_multiple(first, second) }
 
   // At rank 1 all the rows are multiples, but they can be different ones if the limit leaves room.
@@ -25,6 +55,9 @@ fn is_too_alike(first: [Int], second: [Int], plan: Plan) -> Bool {
 // Whether neither is all zeros, and one is the other times some fraction.
 pub fn is_multiple(first: [Int], second: [Int]) -> Bool {
   require first.size == second.size
+  claim if not result and (any entry in second { entry != 0 }) {
+    every p: Int, q: Int { p == 0 or q == 0 or differ(p, first, q, second) }
+  }
 
   lead = first.find_where(entry => entry != 0) else return false
   second[lead] != 0

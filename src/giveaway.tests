@@ -33,3 +33,10 @@ test "multiples are told exactly, however large the entries" {
   expect not is_multiple([most, most - 1], [most - 1, most - 2])
   expect not is_multiple([0, 1, 2], [1, 1, 2])
 }
+
+test "a matrix is free of giveaways only if all its rows are" {
+  plan = Plan.of(Request { rows: 3, columns: 2, max_entry: 9 })
+  expect is_free_of_giveaways([[1, 2], [3, 4], [5, 6]], plan)
+  expect not is_free_of_giveaways([[1, 2], [3, 4], each([0, 6], [6, 8], [5])], plan)
+  expect not is_free_of_giveaways([[1, 2], [3, 4]], plan)
+}

@@ -1,6 +1,6 @@
 // What answers and steps mean, in exact arithmetic. Only claims use these definitions.
 import ./answer { Answer }
-import ./matrix { Matrix }
+import ./matrix { Matrix, Vector }
 import ./request { Request }
 import ./step { Operation, Step }
 
@@ -48,6 +48,39 @@ pub spec fn dot(row: [Int], vector: [Int]) -> Int {
 
 pub spec fn has_size(matrix: Matrix, height: Int, width: Int) -> Bool {
   matrix.rows.size == height and matrix.width == width
+}
+
+// No row is zeros, has a lone entry or is a multiple of another, unless the rank or the shape
+// forces that. At rank 1, no row repeats another or its negative if the limit leaves room. A
+// system's right side is left out.
+pub spec fn has_no_giveaways(rows: [Vector], columns: Int, rank: Int, limit: Int) -> Bool {
+  rank == 0 or every at in 0..rows.size { hides_row(rows, at, columns, rank, limit) }
+}
+
+pub spec fn hides_row(rows: [Vector], at: Int, columns: Int, rank: Int, limit: Int) -> Bool {
+  require 0 <= at < rows.size
+
+  0 <= columns
+    and (every row in rows { columns <= row.size })
+    and rows[at][..columns].count(entry => entry != 0) >= min(2, columns)
+    and every other in 0..rows.size {
+      other == at
+        or are_unalike(rows[other][..columns], rows[at][..columns], rank, limit >= 2 * rows.size)
+    }
+}
+
+pub spec fn are_unalike(first: [Int], second: [Int], rank: Int, has_room: Bool) -> Bool {
+  opaque
+  if rank > 1 {
+    return every p: Int, q: Int { p == 0 or q == 0 or differ(p, first, q, second) }
+  }
+
+  not has_room or (differ(1, first, 1, second) and differ(1, first, -1, second))
+}
+
+// p times the first isn't q times the second.
+pub spec fn differ(p: Int, first: [Int], q: Int, second: [Int]) -> Bool {
+  any at in 0..min(first.size, second.size) { p * first[at] != q * second[at] }
 }
 
 // The form shows its answer, and the steps are of a kind that keeps that answer. A system's right

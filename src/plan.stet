@@ -18,6 +18,7 @@ pub type Plan {
   // This is none for a matrix that has no right side.
   pub readonly solutions: Solutions?,
 }
+  claim @rows >= 1 and @columns >= 1
 
 pub fn Plan.of(request: Request, solutions: Solutions? = none) -> Plan fails Contradiction {
   claim if succeeds { allows_rank(request, solutions, result.rank) }
