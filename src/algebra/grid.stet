@@ -1,0 +1,79 @@
+// Matrices as mathematics has them, with entries of any size. Only claims use these.
+
+pub spec data Grid { height: Int, width: Int, cells: List<List<Int>> }
+  where 0 <= width and cells.size == height and every row in cells { row.size == width }
+
+pub spec fn Grid.at(self, row: Int, column: Int) -> Int {
+  opaque
+  if 0 <= row < @height and 0 <= column < @width { @cells[row][column] } else { 0 }
+}
+
+pub spec fn grid_of(height: Int, width: Int, entry: fn(Int, Int) -> Int) -> Grid {
+  opaque
+
+  claim result.height == max(height, 0) and result.width == max(width, 0)
+  claim every row in 0..height {
+    every column in 0..width { result.at(row, column) == entry(row, column) }
+  }
+
+  cells = range_list(0, height).map(row => range_list(0, width).map(column => entry(row, column)))
+  Grid { height: max(height, 0), width: max(width, 0), cells }
+}
+
+pub spec fn Grid.is_square(self) -> Bool { @height == @width }
+
+pub spec fn Grid.has_shape_of(self, other: Grid) -> Bool {
+  @height == other.height and @width == other.width
+}
+
+pub spec fn Grid.transposed(self) -> Grid {
+  opaque
+
+  claim result.height == @width and result.width == @height
+  claim every row in 0..@width {
+    every column in 0..@height { result.at(row, column) == @at(column, row) }
+  }
+
+  grid_of(@width, @height, (row, column) => @at(column, row))
+}
+
+// Leaves out one row and one column.
+pub spec fn Grid.minor(self, row: Int, column: Int) -> Grid {
+  opaque
+
+  claim result.height == max(@height - 1, 0) and result.width == max(@width - 1, 0)
+  claim every i in 0..@height - 1 {
+    every j in 0..@width - 1 {
+      result.at(i, j) == @at(skipping(row, i), skipping(column, j))
+    }
+  }
+
+  grid_of(@height - 1, @width - 1, (i, j) => @at(skipping(row, i), skipping(column, j)))
+}
+
+pub spec fn skipping(gap: Int, at: Int) -> Int {
+  if at < gap { at } else { at + 1 }
+}
+
+pub spec fn swapped(at: Int, first: Int, second: Int) -> Int {
+  if at == first { second } else if at == second { first } else { at }
+}
+
+pub proof fn same_entries(first: Grid, second: Grid) {
+  require first.has_shape_of(second)
+  require every row in 0..first.height {
+    every column in 0..first.width { first.at(row, column) == second.at(row, column) }
+  }
+
+  claim first == second
+
+  prove every row in 0..first.height { first.cells[row] == second.cells[row] } by {
+    prove every column in 0..first.width {
+      first.cells[row][column] == second.cells[row][column]
+    } by {
+      prove first.at(row, column) == second.at(row, column)
+      unfold first.at(row, column)
+      unfold second.at(row, column)
+    }
+  }
+}

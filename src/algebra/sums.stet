@@ -1,0 +1,31 @@
+// Facts about sums over a range of indexes.
+
+pub proof fn sum_is_linear(
+  count: Int,
+  a: Int,
+  f: fn(Int) -> Int,
+  b: Int,
+  g: fn(Int) -> Int,
+  mixed: fn(Int) -> Int,
+) {
+  require every at in 0..count { mixed(at) == a * f(at) + b * g(at) }
+  claim range_list(0, count).sum(mixed)
+    == a * range_list(0, count).sum(f) + b * range_list(0, count).sum(g)
+}
+
+// Two sums whose terms differ in at most two places.
+pub proof fn sum_differs_at_two(
+  count: Int,
+  first: Int,
+  second: Int,
+  f: fn(Int) -> Int,
+  g: fn(Int) -> Int,
+) {
+  require 0 <= first < count, 0 <= second < count, first != second
+  require every at in 0..count { at == first or at == second or f(at) == g(at) }
+  claim range_list(0, count).sum(f) - f(first) - f(second)
+    == range_list(0, count).sum(g) - g(first) - g(second)
+
+  sum_differs_at(range_list(0, count), first, f, at => if at == first { g(at) } else { f(at) })
+  sum_differs_at(range_list(0, count), second, at => if at == first { g(at) } else { f(at) }, g)
+}
