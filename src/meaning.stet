@@ -167,11 +167,11 @@ spec fn entry_after(matrix: Matrix, step: Step, row: Int, column: Int) -> Int {
   }
 }
 
-spec fn swapped(at: Int, first: Int, second: Int) -> Int {
+pub spec fn swapped(at: Int, first: Int, second: Int) -> Int {
   if at == first { second } else if at == second { first } else { at }
 }
 
-spec fn entry_at(matrix: Matrix, row: Int, column: Int) -> Int {
+pub spec fn entry_at(matrix: Matrix, row: Int, column: Int) -> Int {
   if 0 <= row < matrix.rows.size and 0 <= column < matrix.rows[row].size {
     matrix.rows[row][column]
   } else {

@@ -1,5 +1,6 @@
 // The determinant, and what changing a column does to it.
-import ./grid { Grid, grid_of, same_entries, skipping, swapped }
+import ../meaning { swapped }
+import ./grid { Grid, grid_of, same_entries, skipping }
 import ./sums { sum_differs_at_two, sum_is_linear }
 
 pub spec fn determinant(grid: Grid) -> Int {

@@ -1,4 +1,6 @@
 // Matrices as mathematics has them, with entries of any size. Only claims use these.
+import ../meaning { swapped }
+import ../step { Operation, Step }
 
 pub spec data Grid { height: Int, width: Int, cells: List<List<Int>> }
   where 0 <= width and cells.size == height and every row in cells { row.size == width }
@@ -55,8 +57,36 @@ pub spec fn skipping(gap: Int, at: Int) -> Int {
   if at < gap { at } else { at + 1 }
 }
 
-pub spec fn swapped(at: Int, first: Int, second: Int) -> Int {
-  if at == first { second } else if at == second { first } else { at }
+pub spec fn Grid.after_rows(self, operation: Operation) -> Grid {
+  grid_of(@height, @width, (row, column) => match operation {
+    :add(target, source, times) => @at(row, column)
+      + if row == target { times * @at(source, column) } else { 0 }
+    :swap(first, second) => @at(swapped(row, first, second), column)
+    :negate(target) => if row == target { -@at(row, column) } else { @at(row, column) }
+  })
+}
+
+pub spec fn Grid.after_columns(self, operation: Operation) -> Grid {
+  grid_of(@height, @width, (row, column) => match operation {
+    :add(target, source, times) => @at(row, column)
+      + if column == target { times * @at(row, source) } else { 0 }
+    :swap(first, second) => @at(row, swapped(column, first, second))
+    :negate(target) => if column == target { -@at(row, column) } else { @at(row, column) }
+  })
+}
+
+pub spec fn Grid.after(self, step: Step) -> Grid {
+  match step {
+    :rows(operation) => @after_rows(operation)
+    :columns(operation) => @after_columns(operation)
+  }
+}
+
+pub spec fn Grid.after_all(self, steps: [Step]) -> Grid {
+  claim result.has_shape_of(self)
+
+  last = steps.last() else return self
+  @after_all(steps[..steps.size - 1]).after(last)
 }
 
 pub proof fn same_entries(first: Grid, second: Grid) {
