@@ -15,6 +15,8 @@ import ./src/meaning { answer_holds, has_no_giveaways, has_size, is_simple_start
 import ./src/origin { has_simple_start }
 import ./src/plan { Plan }
 import ./src/problem
+import ./src/promises { has_properties }
+import ./src/read_off { shows_properties }
 import ./src/request { allows_rank, is_consistent, is_true_reason }
 import ./src/scramble { scramble }
 import ./src/simple_form { SimpleForm }
@@ -49,6 +51,7 @@ pub const default_attempts = 2_000
 pub fn draw_matrix(wanted: Request, seed: Int, max_attempts: Size = default_attempts) -> Problem
     fails Contradiction | NotFound {
   claim if succeeds { has_size(result.matrix, wanted.rows, wanted.columns) }
+  claim if succeeds { has_properties(result.matrix, result.answer, wanted) }
   claim if succeeds {
     is_simple_start(result.simple_form, result.steps, wanted, result.answer.rank)
   }
@@ -97,6 +100,7 @@ pub fn draw_system(
   max_attempts: Size = default_attempts,
 ) -> System fails Contradiction | NotFound {
   claim if succeeds { has_size(result.augmented, wanted.rows, wanted.columns + 1) }
+  claim if succeeds { has_properties(result.augmented, result.answer, wanted) }
   claim if succeeds {
     is_simple_start(result.simple_form, result.steps, wanted, result.answer.rank)
   }
@@ -175,6 +179,10 @@ fn audited_answer(draft: Draft, wanted: Request, plan: Plan) -> Answer {
 
   if not passes_audit(draft.matrix, found, wanted.columns, wanted.max_entry) {
     panic("scrambling keeps the answer true, and within the limit")
+  }
+
+  if not shows_properties(draft.form.matrix, draft.steps, found, wanted) {
+    panic("a form has the properties that were asked for, and the ones in its answer")
   }
 
   found

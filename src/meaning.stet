@@ -116,15 +116,24 @@ pub spec fn diagonal(form: Matrix) -> [Int] {
 }
 
 pub spec fn are_on_rows(steps: [Step], height: Int) -> Bool {
-  every step in steps { step is :rows(operation) and operation.is_valid(height) }
+  every step in steps { step is :rows(operation) and stays_below(operation, height) }
 }
 
 // Each step on rows is followed by its counterpart on columns, and there are no others.
 pub spec fn are_paired(steps: [Step], size: Int) -> Bool {
   steps.size % 2 == 0 and every pair in 0..steps.size / 2 {
     steps[2 * pair] is :rows(operation)
-      and operation.is_valid(size)
+      and stays_below(operation, size)
       and steps[2 * pair + 1] == :columns(operation.counterpart())
+  }
+}
+
+// This is `is_valid`, for a count of any size.
+pub spec fn stays_below(operation: Operation, count: Int) -> Bool {
+  match operation {
+    :add(target, source, _) => target < count and source < count and target != source
+    :swap(first, second) => first < count and second < count
+    :negate(target) => target < count
   }
 }
 

@@ -39,6 +39,11 @@ pub spec fn Grid.transposed(self) -> Grid {
   grid_of(@width, @height, (row, column) => @at(column, row))
 }
 
+// Subtracts x times the identity.
+pub spec fn Grid.shifted(self, x: Int) -> Grid {
+  grid_of(@height, @width, (row, column) => @at(row, column) - if row == column { x } else { 0 })
+}
+
 // Leaves out one row and one column.
 pub spec fn Grid.minor(self, row: Int, column: Int) -> Grid {
   opaque

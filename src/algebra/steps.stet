@@ -1,6 +1,6 @@
 // What steps do to a grid, and to its determinant.
 import ../matrix { Matrix }
-import ../meaning { are_on_rows, are_paired, entry_at, is_step, leads_to }
+import ../meaning { are_paired, entry_at, is_step, leads_to, stays_below }
 import ../step { Operation, Step }
 import ./determinant {
   determinant, is_linear_in_column, swapping_columns_negates, transposing_keeps_determinant,
@@ -10,15 +10,6 @@ import ./grid { Grid, grid_of, same_entries }
 // A matrix's first columns, which for a system are its coefficients.
 pub spec fn left_part(matrix: Matrix, columns: Int) -> Grid {
   grid_of(matrix.rows.size, columns, (row, column) => entry_at(matrix, row, column))
-}
-
-// This is `is_valid`, for a count of any size.
-pub spec fn stays_below(operation: Operation, count: Int) -> Bool {
-  match operation {
-    :add(target, source, _) => target < count and source < count and target != source
-    :swap(first, second) => first < count and second < count
-    :negate(target) => target < count
-  }
 }
 
 pub spec fn fits(step: Step, height: Int, width: Int) -> Bool {
@@ -39,7 +30,7 @@ pub proof fn pairs_fit(steps: [Step], size: Int) {
   prove every at, step in steps { fits(step, size, size) } by {
     pair = at / 2
     prove steps[2 * pair] is :rows(operation)
-      and operation.is_valid(size)
+      and stays_below(operation, size)
       and steps[2 * pair + 1] == :columns(operation.counterpart())
   }
 }

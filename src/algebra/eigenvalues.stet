@@ -1,0 +1,120 @@
+// What a triangular form's diagonal says about the matrices that it leads to.
+import ../meaning { are_paired, stays_below }
+import ../request { product }
+import ../step { Operation, Step }
+import ./determinant { determinant, expands_along_last_row, term }
+import ./grid { Grid, same_entries }
+import ./steps { determinant_after_steps, flip_sign, pairs_fit }
+
+// The characteristic polynomial is the product of (value - x) over the values. It's enough that two
+// polynomials agree at every Int.
+pub spec fn has_eigenvalues(grid: Grid, values: [Int]) -> Bool {
+  opaque
+  grid.is_square() and every x: Int { determinant(grid.shifted(x)) == product(less(values, x)) }
+}
+
+spec fn less(values: [Int], x: Int) -> [Int] { values.map(value => value - x) }
+
+// The grid is square, with these entries on its diagonal and zeros below.
+pub spec fn is_triangle_of(grid: Grid, diagonal: [Int]) -> Bool {
+  grid.is_square() and diagonal.size == grid.height and every row in 0..grid.height {
+    grid.at(row, row) == diagonal[row] and every column in 0..row { grid.at(row, column) == 0 }
+  }
+}
+
+pub proof fn determinant_of_triangle(grid: Grid, diagonal: [Int]) {
+  require is_triangle_of(grid, diagonal)
+  decreases grid.height
+  claim determinant(grid) == product(diagonal)
+
+  if grid.height > 0 {
+    last = grid.height - 1
+    determinant_of_triangle(grid.minor(last, last), diagonal[..last])
+    expands_along_last_row(grid)
+    prove every column in 0..last { term(grid, last, column) == 0 }
+    sum_bounds(range_list(0, last), column => term(grid, last, column), 0, 0)
+    prove determinant(grid) == term(grid, last, last)
+  }
+}
+
+pub proof fn pairs_keep_eigenvalues(form: Grid, diagonal: [Int], steps: [Step], values: [Int]) {
+  require is_triangle_of(form, diagonal),
+    is_permutation(diagonal, values),
+    are_paired(steps, form.height)
+  claim has_eigenvalues(form.after_all(steps), values)
+
+  pairs_fit(steps, form.height)
+  prove every x: Int {
+    determinant(form.after_all(steps).shifted(x)) == product(less(values, x))
+  } by {
+    pairs_keep_shift(form, steps, x)
+    determinant_after_steps(form.shifted(x), steps)
+    determinant_of_triangle(form.shifted(x), less(diagonal, x))
+    permutation_map(diagonal, values, value => value - x)
+    order_keeps_product(less(diagonal, x), less(values, x))
+  }
+}
+
+// It makes no difference whether a multiple of the identity is subtracted before the steps or
+// after.
+pub proof fn pairs_keep_shift(grid: Grid, steps: [Step], x: Int) {
+  require grid.is_square(), are_paired(steps, grid.height)
+  decreases steps.size
+  claim grid.after_all(steps).shifted(x) == grid.shifted(x).after_all(steps)
+  claim not flip_sign(steps)
+
+  if steps.size > 0 {
+    pair = steps.size / 2 - 1
+    earlier = steps[..2 * pair]
+    pairs_keep_shift(grid, earlier, x)
+    prove steps[2 * pair] is :rows(_)
+    if steps[2 * pair] is :rows(operation) {
+      prove steps[2 * pair + 1] == :columns(operation.counterpart())
+      prove steps[..2 * pair + 1][..2 * pair] == earlier
+      pair_keeps_shift(grid.after_all(earlier), operation, x)
+      unfold grid.after_all(steps) 2
+      unfold grid.shifted(x).after_all(steps) 2
+      unfold flip_sign(steps) 2
+    }
+  }
+}
+
+proof fn pair_keeps_shift(grid: Grid, operation: Operation, x: Int) {
+  require grid.is_square(), stays_below(operation, grid.height)
+
+  spec moved = grid.after_rows(operation).after_columns(operation.counterpart())
+  spec shifted_first = grid.shifted(x).after_rows(operation).after_columns(operation.counterpart())
+  claim moved.shifted(x) == shifted_first
+
+  prove every i in 0..grid.height {
+    every j in 0..grid.width { moved.shifted(x).at(i, j) == shifted_first.at(i, j) }
+  } by {
+    cases operation
+  }
+
+  same_entries(moved.shifted(x), shifted_first)
+}
+
+proof fn order_keeps_product(first: [Int], second: [Int]) {
+  require is_permutation(first, second)
+  decreases first.size
+  claim product(first) == product(second)
+
+  if first.last() is some(last) and second.find_where(value => value == last) is some(at) {
+    order_keeps_product(first[..first.size - 1], second.without(at))
+    product_without(second, at)
+  }
+}
+
+proof fn product_without(values: [Int], at: Int) {
+  require 0 <= at < values.size
+  decreases values.size
+  claim product(values) == product(values.without(at)) * values[at]
+
+  last = values.size - 1
+  if at < last {
+    product_without(values[..last], at)
+    prove values.without(at)[..last - 1] == values[..last].without(at)
+    prove product(values.without(at)) == product(values[..last].without(at)) * values[last]
+  }
+}

@@ -1,0 +1,38 @@
+import big { Integer }
+import ./matrix { matrix_of }
+
+const square = Request { rows: 2, columns: 2, max_entry: 9 }
+
+fn accepts_determinant(stated: Int?, asked: Int?, steps: List<Step> = []) -> Bool {
+  answer = Answer { rank: 2, determinant: stated.map(Integer.from_int), null_space: [] }
+  shows_determinant(matrix_of([[2, 1], [0, 3]]), steps, answer, Request {
+    ..square,
+    determinant: asked,
+  })
+}
+
+test "the determinant has to be the one that's stated, and the one that was asked for" {
+  expect accepts_determinant(6, asked: none) and accepts_determinant(6, asked: 6)
+  expect not accepts_determinant(5, asked: none) and not accepts_determinant(none, asked: none)
+  expect not accepts_determinant(6, asked: -6)
+}
+
+test "a swap or a negation changes the determinant's sign, and an addition doesn't" {
+  flip = each(Step.rows(:swap(0, 1)), Step.rows(:negate(1)))
+  expect accepts_determinant(-6, asked: -6, [flip]) and not accepts_determinant(6, asked: 6, [flip])
+  expect accepts_determinant(6, asked: 6, [flip, :rows(:add(0, 1, 3)), :rows(:swap(1, 1)), flip])
+}
+
+fn accepts_spaces(counts: List<(Int, Int)>) -> Bool {
+  spaces = counts.map(((value, multiplicity)) => Eigenspace { value, multiplicity, vectors: [] })
+  has_space_for_each(spaces, [5, 2, 5])
+}
+
+test "each eigenvalue is listed once, in order, with its multiplicity" {
+  expect accepts_spaces([(2, 1), (5, 2)])
+  expect not accepts_spaces([(5, 2)])
+  expect not accepts_spaces([(2, 1), (5, 1)])
+  expect not accepts_spaces([(5, 2), (2, 1)])
+  expect not accepts_spaces([(2, 1), (2, 1), (5, 2)])
+  expect not accepts_spaces([(2, 1), (5, 2), (7, 0)])
+}
