@@ -9,8 +9,17 @@ pub proof fn sum_is_linear(
   mixed: fn(Int) -> Int,
 ) {
   require every at in 0..count { mixed(at) == a * f(at) + b * g(at) }
+  decreases count
   claim range_list(0, count).sum(mixed)
     == a * range_list(0, count).sum(f) + b * range_list(0, count).sum(g)
+
+  if count > 0 {
+    last = count - 1
+    sum_is_linear(last, a, f, b, g, mixed)
+    prove range_list(0, count).sum(f) == range_list(0, last).sum(f) + f(last)
+    prove range_list(0, count).sum(g) == range_list(0, last).sum(g) + g(last)
+    prove range_list(0, count).sum(mixed) == range_list(0, last).sum(mixed) + mixed(last)
+  }
 }
 
 // Two sums whose terms differ in at most two places.

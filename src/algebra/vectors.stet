@@ -1,0 +1,127 @@
+// Vectors with entries of any size, and what it is for some to be a basis of a null space.
+import ./grid { Grid }
+import ./sums { sum_is_linear }
+
+// `every` and `any` only go past 64 bits over a spec type.
+pub spec data Numbers { items: List<Int> }
+pub spec data Fractions { numerators: List<Int>, denominator: Int }
+
+// The grid sends each vector to zero, no mix of them is zero, and every vector that it sends to
+// zero is a mix of them.
+pub spec fn is_null_basis(grid: Grid, vectors: [List<Int>]) -> Bool {
+  opaque
+  (every vector in vectors { is_null(grid, vector) })
+    and are_independent(vectors, grid.width)
+    and every x: Numbers { not is_null(grid, x.items) or is_in_span(x.items, vectors) }
+}
+
+pub spec fn are_independent(vectors: [List<Int>], size: Int) -> Bool {
+  every weights: Numbers {
+    if weights.items.size == vectors.size and is_zero(combination(weights.items, vectors, size)) {
+      is_zero(weights.items)
+    }
+  }
+}
+
+pub spec fn is_in_span(x: [Int], vectors: [List<Int>]) -> Bool {
+  opaque
+  any weights: Fractions { add_up_to(weights, vectors, x) }
+}
+
+pub spec fn add_up_to(weights: Fractions, vectors: [List<Int>], x: [Int]) -> Bool {
+  weights.denominator != 0 and weights.numerators.size == vectors.size and every at in 0..x.size {
+    item(combination(weights.numerators, vectors, x.size), at) == weights.denominator * x[at]
+  }
+}
+
+// Adds up each vector times its weight.
+pub spec fn combination(weights: [Int], vectors: [List<Int>], size: Int) -> [Int] {
+  decreases vectors.size
+  claim result.size == max(size, 0)
+
+  if vectors.is_empty() or weights.is_empty() { return range_list(0, size).map(_ => 0) }
+  earlier = combination(weights[..weights.size - 1], vectors[..vectors.size - 1], size)
+  mix(1, earlier, weights[weights.size - 1], vectors[vectors.size - 1])
+}
+
+pub spec fn mix(a: Int, x: [Int], b: Int, y: [Int]) -> [Int] {
+  opaque
+
+  claim result.size == x.size
+  claim every at in 0..x.size { result[at] == a * x[at] + b * item(y, at) }
+
+  range_list(0, x.size).map(at => a * x[at] + b * item(y, at))
+}
+
+pub spec fn is_null(grid: Grid, x: [Int]) -> Bool {
+  x.size == grid.width and every row in 0..grid.height { row_times(grid, row, x) == 0 }
+}
+
+pub spec fn row_times(grid: Grid, row: Int, x: [Int]) -> Int {
+  opaque
+  range_list(0, grid.width).sum(column => grid.at(row, column) * item(x, column))
+}
+
+pub spec fn is_zero(x: [Int]) -> Bool {
+  every at in 0..x.size { x[at] == 0 }
+}
+
+pub spec fn item(x: [Int], at: Int) -> Int {
+  if 0 <= at < x.size { x[at] } else { 0 }
+}
+
+pub proof fn mix_is_null(grid: Grid, a: Int, x: [Int], b: Int, y: [Int]) {
+  require is_null(grid, x), is_null(grid, y)
+  claim is_null(grid, mix(a, x, b, y))
+
+  mixed = mix(a, x, b, y)
+  prove every row in 0..grid.height { row_times(grid, row, mixed) == 0 } by {
+    sum_is_linear(
+      grid.width,
+      a,
+      j => grid.at(row, j) * item(x, j),
+      b,
+      j => grid.at(row, j) * item(y, j),
+      j => grid.at(row, j) * item(mixed, j),
+    )
+    prove row_times(grid, row, x) == 0 and row_times(grid, row, y) == 0
+    unfold row_times(grid, row, x)
+    unfold row_times(grid, row, y)
+    unfold row_times(grid, row, mixed)
+  }
+}
+
+// Some row has its first nonzero entry in this column.
+pub spec fn has_pivot(grid: Grid, column: Int) -> Bool {
+  any row in 0..grid.height { leads_at(grid, row, column) }
+}
+
+pub spec fn leads_at(grid: Grid, row: Int, column: Int) -> Bool {
+  grid.at(row, column) != 0 and every earlier in 0..column { grid.at(row, earlier) == 0 }
+}
+
+// One step of back substitution.
+pub proof fn pivot_forces_zero(grid: Grid, x: [Int], column: Int) {
+  require is_null(grid, x), 0 <= column < grid.width, has_pivot(grid, column)
+  require every later in column + 1..grid.width { x[later] == 0 }
+  claim x[column] == 0
+
+  prove every row in 0..grid.height { not leads_at(grid, row, column) or x[column] == 0 } by {
+    sum_differs_at(range_list(0, grid.width), column, j => grid.at(row, j) * item(x, j), _ => 0)
+    unfold row_times(grid, row, x)
+    prove row_times(grid, row, x) == grid.at(row, column) * x[column]
+  }
+}
+
+// A null vector that's zero in every column without a pivot is zero everywhere.
+pub proof fn pivots_force_zeros(grid: Grid, x: [Int], from: Int) {
+  require is_null(grid, x), 0 <= from
+  require every column in 0..grid.width { x[column] == 0 or has_pivot(grid, column) }
+  decreases grid.width - from
+  claim every column in from..grid.width { x[column] == 0 }
+
+  if from < grid.width {
+    pivots_force_zeros(grid, x, from + 1)
+    if x[from] != 0 { pivot_forces_zero(grid, x, from) }
+  }
+}
