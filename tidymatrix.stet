@@ -83,13 +83,7 @@ pub fn draw_matrix(wanted: Request, seed: Int, max_attempts: Size = default_atte
   }
 
   plan = Plan.of(wanted)
-  draft = search(plan, seed, max_attempts)
-  Problem {
-    matrix: draft.matrix,
-    answer: audited_answer(draft, wanted, plan),
-    simple_form: draft.form.matrix,
-    steps: draft.steps,
-  }
+  audited(search(plan, seed, max_attempts), wanted, plan)
 }
 
 // Draws a system whose coefficients meet the request, and which has that many solutions.
@@ -129,13 +123,10 @@ pub fn draw_system(
 
   plan = Plan.of(wanted, solutions)
   draft = search(plan, seed, max_attempts)
-  System {
-    augmented: draft.matrix,
-    solution: audited_solution(draft, wanted),
-    answer: audited_answer(draft, wanted, plan),
-    simple_form: draft.form.matrix,
-    steps: draft.steps,
-  }
+  problem = audited(draft, wanted, plan)
+  solution = audited_solution(draft, wanted)
+  Problem { matrix, answer, simple_form, steps } = take problem
+  System { augmented: matrix, solution, answer, simple_form, steps }
 }
 
 // A column can show an eigenvalue too. A tight limit may leave no way around that, so the search
@@ -159,7 +150,7 @@ fn search(plan: Plan, seed: Int, max_attempts: Size) -> Draft fails NotFound {
   second_best else fail NotFound { attempts: max_attempts }
 }
 
-fn audited_answer(draft: Draft, wanted: Request, plan: Plan) -> Answer {
+fn audited(draft: Draft, wanted: Request, plan: Plan) -> Problem {
   found = draft.answer()
   width = wanted.columns + Int(plan.solutions is not none)
   if draft.matrix.rows.size != wanted.rows or draft.matrix.width != width {
@@ -181,11 +172,18 @@ fn audited_answer(draft: Draft, wanted: Request, plan: Plan) -> Answer {
     panic("scrambling keeps the answer true, and within the limit")
   }
 
-  if not shows_properties(draft.form.matrix, draft.steps, found, wanted) {
+  problem = Problem {
+    matrix: draft.matrix,
+    answer: found,
+    simple_form: draft.form.matrix,
+    steps: draft.steps,
+  }
+
+  if not shows_properties(problem, wanted) {
     panic("a form has the properties that were asked for, and the ones in its answer")
   }
 
-  found
+  problem
 }
 
 fn audited_solution(draft: Draft, wanted: Request) -> Vector? {

@@ -5,7 +5,9 @@ import ./request { Request }
 import ./step { Step }
 
 pub fn has_simple_start(form: Matrix, steps: [Step], wanted: Request, rank: Int) -> Bool {
-  claim if result { is_simple_start(form, steps, wanted, rank) }
+  claim if result {
+    is_simple_start(form, steps, wanted, rank) and 1 <= wanted.columns <= form.width
+  }
 
   Request { rows, columns, .. } = wanted
   if form.rows.size != rows or not (1 <= columns <= form.width) { return false }

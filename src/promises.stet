@@ -4,6 +4,7 @@ import ./algebra/determinant { determinant }
 import ./algebra/eigenvalues { has_eigenvalues }
 import ./algebra/grid { Grid }
 import ./algebra/steps { left_part }
+import ./algebra/vectors { is_null_basis }
 import ./answer { Answer, Eigenspace }
 import ./matrix { Matrix }
 import ./request { Request }
@@ -11,7 +12,21 @@ import ./request { Request }
 // A system's right side is left out.
 pub spec fn has_properties(matrix: Matrix, answer: Answer, wanted: Request) -> Bool {
   grid = left_part(matrix, wanted.columns)
-  keeps_determinant(grid, answer, wanted) and keeps_eigenvalues(grid, answer, wanted)
+  keeps_rank(grid, answer, wanted)
+    and keeps_determinant(grid, answer, wanted)
+    and keeps_eigenvalues(grid, answer, wanted)
+    and has_whole_eigenspaces(grid, answer)
+}
+
+// The rank is the number of columns, less the size of a basis of the null space.
+pub spec fn keeps_rank(grid: Grid, answer: Answer, wanted: Request) -> Bool {
+  is_null_basis(grid, answer.null_space)
+    and answer.rank == grid.width - answer.null_space.size
+    and (wanted.rank is none or wanted.rank == answer.rank)
+}
+
+pub spec fn has_whole_eigenspaces(grid: Grid, answer: Answer) -> Bool {
+  every space in answer.eigenspaces { is_null_basis(grid.shifted(space.value), space.vectors) }
 }
 
 pub spec fn keeps_determinant(grid: Grid, answer: Answer, wanted: Request) -> Bool {

@@ -1,34 +1,108 @@
 // Checks an answer against what can be read off the simple form and its steps. That's far quicker
 // than elimination, and the claims show that it settles the matter for the scrambled matrix.
-import ./algebra/eigenvalues { determinant_of_triangle, pairs_keep_eigenvalues }
-import ./algebra/grid { Grid }
+import ./algebra/eigenvalues { determinant_of_triangle, pairs_keep_eigenvalues, pairs_keep_shift }
+import ./algebra/grid { Grid, same_entries }
+import ./algebra/products { stretched_is_null, zero_products_make_null }
 import ./algebra/steps {
   all_fit, determinant_after_steps, flip_sign, follows_steps, left_part, pairs_fit,
 }
+import ./algebra/vectors { is_null, is_null_basis }
 import ./answer { Answer, Eigenspace }
+import ./basis { shows_basis }
 import ./matrix { Matrix }
-import ./meaning { diagonal, is_simple_start, leads_to }
+import ./meaning { answer_holds, diagonal, is_simple_start, leads_to }
 import ./origin { diagonal_of }
-import ./promises { has_properties, keeps_determinant, keeps_eigenvalues, lists_each_value }
+import ./problem { Problem }
+import ./promises {
+  has_properties, has_whole_eigenspaces, keeps_rank, keeps_determinant, keeps_eigenvalues,
+  lists_each_value,
+}
 import ./request { Request }
 import ./spectrum { product_of }
 import ./step { Step }
 
-pub fn shows_properties(form: Matrix, steps: [Step], answer: Answer, wanted: Request) -> Bool {
-  claim every matrix: Matrix {
-    if result
-        and is_simple_start(form, steps, wanted, answer.rank)
-        and leads_to(form, steps, matrix)
-        and 0 <= wanted.columns <= matrix.width
-        and matrix.rows.size == wanted.rows {
-      has_properties(matrix, answer, wanted)
-    }
-  } by {
-    simple_steps_fit(form, steps, wanted, answer.rank)
-    follows_steps(form, steps, matrix, wanted.columns)
+pub fn shows_properties(problem: Problem, wanted: Request) -> Bool {
+  proved require is_sound_so_far(problem, wanted)
+  claim if result { has_properties(problem.matrix, problem.answer, wanted) }
+
+  Problem { simple_form, steps, answer, .. } = problem
+  proof reaches_matrix(problem, wanted)
+  shows_rank(problem, wanted)
+    and shows_determinant(simple_form, steps, answer, wanted)
+    and shows_eigenvalues(simple_form, steps, answer, wanted)
+    and shows_eigenspaces(problem, wanted)
+}
+
+// What the other checks have already found.
+pub spec fn is_sound_so_far(problem: Problem, wanted: Request) -> Bool {
+  Problem { matrix, answer, simple_form, steps } = problem
+  matrix.rows.size == wanted.rows
+    and 0 <= wanted.columns <= min(matrix.width, simple_form.width)
+    and leads_to(simple_form, steps, matrix)
+    and is_simple_start(simple_form, steps, wanted, answer.rank)
+    and answer_holds(matrix, answer, wanted.columns, wanted.max_entry)
+}
+
+pub proof fn reaches_matrix(problem: Problem, wanted: Request) {
+  require is_sound_so_far(problem, wanted)
+  claim all_fit(problem.steps, wanted.rows, wanted.columns)
+  claim left_part(problem.matrix, wanted.columns)
+    == scrambled(problem.simple_form, problem.steps, wanted.columns)
+
+  simple_steps_fit(problem.simple_form, problem.steps, wanted, problem.answer.rank)
+  follows_steps(problem.simple_form, problem.steps, problem.matrix, wanted.columns)
+}
+
+fn shows_rank(problem: Problem, wanted: Request) -> Bool {
+  proved require is_sound_so_far(problem, wanted)
+  claim if result {
+    keeps_rank(left_part(problem.matrix, wanted.columns), problem.answer, wanted)
   }
 
-  shows_determinant(form, steps, answer, wanted) and shows_eigenvalues(form, steps, answer, wanted)
+  Problem { matrix, answer, simple_form, steps } = problem
+  proof {
+    reaches_matrix(problem, wanted)
+    same_entries(
+      left_part(simple_form, wanted.columns).shifted(0),
+      left_part(simple_form, wanted.columns),
+    )
+    prove every vector in answer.null_space {
+      is_null(left_part(matrix, wanted.columns), vector)
+    } by {
+      zero_products_make_null(matrix, vector)
+    }
+  }
+
+  (wanted.rank is none or wanted.rank == answer.rank)
+    and answer.rank == wanted.columns - answer.null_space.size
+    and shows_basis(simple_form, steps, wanted.columns, shift: 0, answer.null_space)
+}
+
+fn shows_eigenspaces(problem: Problem, wanted: Request) -> Bool {
+  proved require is_sound_so_far(problem, wanted)
+  spec grid = left_part(problem.matrix, wanted.columns)
+  claim if result { has_whole_eigenspaces(grid, problem.answer) }
+
+  Problem { matrix, answer, simple_form, steps } = problem
+  if wanted.eigenvalues is none { return answer.eigenspaces.is_empty() }
+
+  proof reaches_matrix(problem, wanted)
+  for at, space in answer.eigenspaces {
+    invariant every done in answer.eigenspaces[..at] {
+      is_null_basis(grid.shifted(done.value), done.vectors)
+    }
+
+    proof pairs_keep_shift(left_part(simple_form, wanted.columns), steps, space.value)
+    prove every vector in space.vectors { is_null(grid.shifted(space.value), vector) } by {
+      stretched_is_null(matrix, vector, space.value)
+    }
+
+    if not shows_basis(simple_form, steps, wanted.columns, space.value, space.vectors) {
+      return false
+    }
+  }
+
+  true
 }
 
 // What the steps make of the form's first columns.
@@ -36,7 +110,7 @@ spec fn scrambled(form: Matrix, steps: [Step], columns: Int) -> Grid {
   left_part(form, columns).after_all(steps)
 }
 
-pub proof fn simple_steps_fit(form: Matrix, steps: [Step], wanted: Request, rank: Int) {
+proof fn simple_steps_fit(form: Matrix, steps: [Step], wanted: Request, rank: Int) {
   require is_simple_start(form, steps, wanted, rank)
   claim all_fit(steps, wanted.rows, wanted.columns)
 
