@@ -5,6 +5,7 @@
 pub module
 
 import random
+import ./src/algebra/solutions { has_solutions }
 import ./src/answer
 import ./src/audit { is_solution, passes_audit }
 import ./src/dice { Dice }
@@ -16,7 +17,7 @@ import ./src/origin { has_simple_start }
 import ./src/plan { Plan }
 import ./src/problem
 import ./src/promises { has_properties }
-import ./src/read_off { shows_properties }
+import ./src/read_off { shows_properties, shows_solutions }
 import ./src/request { allows_rank, is_consistent, is_true_reason }
 import ./src/scramble { scramble }
 import ./src/simple_form { SimpleForm }
@@ -112,6 +113,8 @@ pub fn draw_system(
     answer_holds(result.augmented, result.answer, wanted.columns, wanted.max_entry)
   }
 
+  claim if succeeds { has_solutions(result.augmented, solutions) }
+  claim if succeeds { (result.solution is none) == (solutions == :no_solution) }
   claim if succeeds and result.solution is some(solution) {
     solves(result.augmented, solution, wanted.max_entry)
   }
@@ -125,6 +128,10 @@ pub fn draw_system(
   draft = search(plan, seed, max_attempts)
   problem = audited(draft, wanted, plan)
   solution = audited_solution(draft, wanted)
+  if not shows_solutions(problem, wanted, solutions, solution) {
+    panic("a right side is drawn for the number of solutions that was asked for")
+  }
+
   Problem { matrix, answer, simple_form, steps } = take problem
   System { augmented: matrix, solution, answer, simple_form, steps }
 }

@@ -3,21 +3,24 @@
 import ./algebra/eigenvalues { determinant_of_triangle, pairs_keep_eigenvalues, pairs_keep_shift }
 import ./algebra/grid { Grid, same_entries }
 import ./algebra/products { stretched_is_null, zero_products_make_null }
+import ./algebra/solutions {
+  false_equation_leaves_none, has_solutions, null_space_counts_solutions,
+}
 import ./algebra/steps {
   all_fit, determinant_after_steps, flip_sign, follows_steps, left_part, pairs_fit,
 }
-import ./algebra/vectors { is_null, is_null_basis }
+import ./algebra/vectors { has_pivot, is_null, is_null_basis, leads_at }
 import ./answer { Answer, Eigenspace }
 import ./basis { shows_basis }
-import ./matrix { Matrix }
-import ./meaning { answer_holds, diagonal, is_simple_start, leads_to }
+import ./matrix { Matrix, Vector }
+import ./meaning { answer_holds, diagonal, is_simple_start, leads_to, solves }
 import ./origin { diagonal_of }
 import ./problem { Problem }
 import ./promises {
   has_properties, has_whole_eigenspaces, keeps_rank, keeps_determinant, keeps_eigenvalues,
   lists_each_value,
 }
-import ./request { Request }
+import ./request { Request, Solutions }
 import ./spectrum { product_of }
 import ./step { Step }
 
@@ -31,6 +34,44 @@ pub fn shows_properties(problem: Problem, wanted: Request) -> Bool {
     and shows_determinant(simple_form, steps, answer, wanted)
     and shows_eigenvalues(simple_form, steps, answer, wanted)
     and shows_eigenspaces(problem, wanted)
+}
+
+// Any solution has already been multiplied out, and the null space is known to be complete.
+pub fn shows_solutions(
+  problem: Problem,
+  wanted: Request,
+  count: Solutions,
+  solution: Vector?,
+) -> Bool {
+  proved require is_sound_so_far(problem, wanted), problem.matrix.width == wanted.columns + 1
+  proved require has_properties(problem.matrix, problem.answer, wanted)
+  proved require if solution is some(found) {
+    solves(problem.matrix, found, wanted.max_entry) and found.size == wanted.columns
+  }
+
+  claim if result {
+    has_solutions(problem.matrix, count) and (solution is none) == (count == :no_solution)
+  }
+
+  Problem { matrix, answer, simple_form, steps } = problem
+  if solution is some(found) {
+    proof null_space_counts_solutions(matrix, found, answer.null_space)
+    return count == if answer.null_space.is_empty() { :exactly_one } else { :infinitely_many }
+  }
+
+  if count != :no_solution or not has_false_equation(simple_form, wanted.columns) { return false }
+  proof reaches_matrix(problem, wanted)
+  proof false_equation_leaves_none(simple_form, steps, matrix)
+  true
+}
+
+fn has_false_equation(form: Matrix, unknowns: Size) -> Bool {
+  claim if result { has_pivot(left_part(form, unknowns + 1), unknowns) }
+
+  at = form.rows.find_where(row => row.find_where(entry => entry != 0) == unknowns)
+    else return false
+  prove leads_at(left_part(form, unknowns + 1), at, unknowns)
+  true
 }
 
 // What the other checks have already found.

@@ -36,3 +36,8 @@ test "each eigenvalue is listed once, in order, with its multiplicity" {
   expect not accepts_spaces([(2, 1), (2, 1), (5, 2)])
   expect not accepts_spaces([(2, 1), (5, 2), (7, 0)])
 }
+
+test "only a row of zeros with a nonzero right side rules out a solution" {
+  expect has_false_equation(matrix_of([[1, 2, 3], [0, 0, 4]]), unknowns: 2)
+  expect not has_false_equation(matrix_of([[1, 2, 3], each([0, 0, 0], [0, 1, 4])]), unknowns: 2)
+}

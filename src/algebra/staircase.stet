@@ -5,7 +5,7 @@ import ./steps { all_fit }
 import ./tracing { null_traces_to_null, only_zero_traces_to_zero, traced, tracing_is_linear }
 import ./vectors {
   Fractions, Numbers, add_up_to, are_independent, combination, has_pivot, is_in_span, is_null,
-  is_null_basis, is_zero, item, mix, mix_is_null, pivots_force_zeros,
+  is_null_basis, is_zero, item, mix, row_times_is_linear, pivots_force_zeros,
 }
 
 // Every column of the form is one of these, or has a pivot.
@@ -117,7 +117,7 @@ proof fn first_vectors_span(
     share = item(traced(x, steps), free[last])
     rest = mix(scale, x, -share, vectors[last])
     prove owns_column(vectors[last], last, steps, free)
-    mix_is_null(form.after_all(steps), scale, x, -share, vectors[last])
+    row_times_is_linear(form.after_all(steps), scale, x, -share, vectors[last])
     tracing_is_linear(scale, x, -share, vectors[last], steps)
     first_vectors_span(form, steps, vectors, free, rest, last)
     prove vectors[..count][..last] == vectors[..last]

@@ -70,12 +70,13 @@ pub spec fn item(x: [Int], at: Int) -> Int {
   if 0 <= at < x.size { x[at] } else { 0 }
 }
 
-pub proof fn mix_is_null(grid: Grid, a: Int, x: [Int], b: Int, y: [Int]) {
-  require is_null(grid, x), is_null(grid, y)
-  claim is_null(grid, mix(a, x, b, y))
+pub proof fn row_times_is_linear(grid: Grid, a: Int, x: [Int], b: Int, y: [Int]) {
+  require x.size == grid.width
 
-  mixed = mix(a, x, b, y)
-  prove every row in 0..grid.height { row_times(grid, row, mixed) == 0 } by {
+  spec mixed = mix(a, x, b, y)
+  claim every row in 0..grid.height {
+    row_times(grid, row, mixed) == a * row_times(grid, row, x) + b * row_times(grid, row, y)
+  } by {
     sum_is_linear(
       grid.width,
       a,
@@ -84,7 +85,6 @@ pub proof fn mix_is_null(grid: Grid, a: Int, x: [Int], b: Int, y: [Int]) {
       j => grid.at(row, j) * item(y, j),
       j => grid.at(row, j) * item(mixed, j),
     )
-    prove row_times(grid, row, x) == 0 and row_times(grid, row, y) == 0
     unfold row_times(grid, row, x)
     unfold row_times(grid, row, y)
     unfold row_times(grid, row, mixed)
