@@ -7,17 +7,15 @@ pub module
 import random
 import ./src/algebra/solutions { has_solutions }
 import ./src/answer
-import ./src/audit { is_solution, passes_audit }
+import ./src/audit { audited_problem, audited_system }
 import ./src/dice { Dice }
 import ./src/draft { Draft }
-import ./src/giveaway { has_bare_column, is_free_of_giveaways }
+import ./src/giveaway { has_bare_column }
 import ./src/matrix
 import ./src/meaning { answer_holds, has_no_giveaways, has_size, is_simple_start, solves }
-import ./src/origin { has_simple_start }
 import ./src/plan { Plan }
 import ./src/problem
 import ./src/promises { has_properties }
-import ./src/read_off { shows_properties, shows_solutions }
 import ./src/request { allows_rank, is_consistent, is_true_reason }
 import ./src/scramble { scramble }
 import ./src/simple_form { SimpleForm }
@@ -84,7 +82,7 @@ pub fn draw_matrix(wanted: Request, seed: Int, max_attempts: Size = default_atte
   }
 
   plan = Plan.of(wanted)
-  audited(search(plan, seed, max_attempts), wanted, plan)
+  audited_problem(search(plan, seed, max_attempts), wanted, plan)
 }
 
 // Draws a system whose coefficients meet the request, and which has that many solutions.
@@ -125,15 +123,7 @@ pub fn draw_system(
   claim if fails Contradiction(_) { random.new never called }
 
   plan = Plan.of(wanted, solutions)
-  draft = search(plan, seed, max_attempts)
-  problem = audited(draft, wanted, plan)
-  solution = audited_solution(draft, wanted)
-  if not shows_solutions(problem, wanted, solutions, solution) {
-    panic("a right side is drawn for the number of solutions that was asked for")
-  }
-
-  Problem { matrix, answer, simple_form, steps } = take problem
-  System { augmented: matrix, solution, answer, simple_form, steps }
+  audited_system(search(plan, seed, max_attempts), wanted, solutions, plan)
 }
 
 // A column can show an eigenvalue too. A tight limit may leave no way around that, so the search
@@ -155,49 +145,4 @@ fn search(plan: Plan, seed: Int, max_attempts: Size) -> Draft fails NotFound {
   }
 
   second_best else fail NotFound { attempts: max_attempts }
-}
-
-fn audited(draft: Draft, wanted: Request, plan: Plan) -> Problem {
-  found = draft.answer()
-  width = wanted.columns + Int(plan.solutions is not none)
-  if draft.matrix.rows.size != wanted.rows or draft.matrix.width != width {
-    panic("a form is drawn at the size that was asked for")
-  }
-
-  if not has_simple_start(draft.form.matrix, draft.steps, wanted, found.rank) {
-    panic("a form is simple, and is scrambled by steps that keep its answer")
-  }
-
-  is_unscrambled = wanted.rows > 1 and found.rank > 0 and draft.matrix == draft.form.matrix
-  if found.rank != plan.rank
-      or is_unscrambled
-      or not is_free_of_giveaways(draft.matrix.rows, plan) {
-    panic("scrambling hides the form, at the rank that was planned")
-  }
-
-  if not passes_audit(draft.matrix, found, wanted.columns, wanted.max_entry) {
-    panic("scrambling keeps the answer true, and within the limit")
-  }
-
-  problem = Problem {
-    matrix: draft.matrix,
-    answer: found,
-    simple_form: draft.form.matrix,
-    steps: draft.steps,
-  }
-
-  if not shows_properties(problem, wanted) {
-    panic("a form has the properties that were asked for, and the ones in its answer")
-  }
-
-  problem
-}
-
-fn audited_solution(draft: Draft, wanted: Request) -> Vector? {
-  solution = try draft.solution()
-  if not is_solution(draft.matrix, solution, wanted.max_entry) {
-    panic("scrambling keeps the solution true, and within the limit")
-  }
-
-  solution
 }

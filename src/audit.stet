@@ -1,13 +1,99 @@
-// Checks a finished problem by multiplying it out, so that a slip in the search can't reach a
-// class.
+// Checks a finished problem against every rule, so that a slip in the search can't reach a class.
 import big { Integer }
+import ./algebra/solutions { has_solutions }
 import ./answer { Answer, Eigenspace }
+import ./draft { Draft }
+import ./giveaway { is_free_of_giveaways }
 import ./matrix { Matrix, are_within }
-import ./meaning { answer_holds, dot, solves, stretches }
+import ./meaning { answer_holds, dot, has_no_giveaways, has_size, solves, stretches }
+import ./origin { has_simple_start }
+import ./plan { Plan }
+import ./problem { Problem, System }
+import ./promises { has_properties }
+import ./read_off { is_sound_so_far, shows_properties, shows_solutions }
+import ./request { Request, Solutions }
+
+spec fn is_audited(problem: Problem, wanted: Request, plan: Plan) -> Bool {
+  Problem { matrix, answer, simple_form, .. } = problem
+  has_size(matrix, wanted.rows, wanted.columns + Int(plan.solutions is not none))
+    and is_sound_so_far(problem, wanted)
+    and has_properties(matrix, answer, wanted)
+    and has_no_giveaways(matrix.rows, plan.columns, answer.rank, plan.max_entry)
+    and (wanted.rows == 1 or answer.rank == 0 or matrix != simple_form)
+}
+
+// Panics if the draft breaks a rule, which only a bug in the search could make it do.
+pub fn audited_problem(draft: Draft, wanted: Request, plan: Plan) -> Problem {
+  claim is_audited(result, wanted, plan)
+
+  problem = Problem {
+    matrix: draft.matrix,
+    answer: draft.answer(),
+    simple_form: draft.form.matrix,
+    steps: draft.steps,
+  }
+
+  Problem { matrix, answer, simple_form, steps } = problem
+  width = wanted.columns + Int(plan.solutions is not none)
+  if matrix.rows.size != wanted.rows or matrix.width != width or answer.rank != plan.rank {
+    panic("a form is drawn at the size and the rank that were planned")
+  }
+
+  if not has_simple_start(simple_form, steps, wanted, answer.rank) {
+    panic("a form is simple, and is scrambled by steps that keep its answer")
+  }
+
+  is_unscrambled = wanted.rows != 1 and answer.rank != 0 and matrix == simple_form
+  if is_unscrambled or not is_free_of_giveaways(matrix.rows, plan) {
+    panic("scrambling hides the form, and leaves no giveaway")
+  }
+
+  if not multiplies_out(matrix, answer, wanted.columns, wanted.max_entry) {
+    panic("scrambling keeps the answer true, and within the limit")
+  }
+
+  if not shows_properties(problem, wanted) {
+    panic("a form has the properties that were asked for, and the ones in its answer")
+  }
+
+  problem
+}
+
+pub fn audited_system(draft: Draft, wanted: Request, count: Solutions, plan: Plan) -> System {
+  proved require plan.solutions == count
+  claim is_audited(
+    Problem {
+      matrix: result.augmented,
+      answer: result.answer,
+      simple_form: result.simple_form,
+      steps: result.steps,
+    },
+    wanted,
+    plan,
+  )
+  claim has_solutions(result.augmented, count)
+    and (result.solution is none) == (count == :no_solution)
+  claim if result.solution is some(solution) {
+    solves(result.augmented, solution, wanted.max_entry)
+  }
+
+  problem = audited_problem(draft, wanted, plan)
+  solution = draft.solution()
+  if solution is some(found) and not is_solution(problem.matrix, found, wanted.max_entry) {
+    panic("scrambling keeps the solution true, and within the limit")
+  }
+
+  if not shows_solutions(problem, wanted, count, solution) {
+    panic("a right side is drawn for the number of solutions that was asked for")
+  }
+
+  Problem { matrix, answer, simple_form, steps } = take problem
+  System { augmented: matrix, solution, answer, simple_form, steps }
+}
 
 // The matrix and the answer's vectors are within the limit, and each vector does as the answer
 // says.
-pub fn passes_audit(matrix: Matrix, answer: Answer, columns: Int, limit: Int) -> Bool {
+fn multiplies_out(matrix: Matrix, answer: Answer, columns: Int, limit: Int) -> Bool {
   claim if result { answer_holds(matrix, answer, columns, limit) }
 
   matrix.is_within(limit)
@@ -17,7 +103,7 @@ pub fn passes_audit(matrix: Matrix, answer: Answer, columns: Int, limit: Int) ->
     and answer.eigenspaces.all(space => is_eigenspace(matrix, space, columns, limit))
 }
 
-pub fn is_solution(augmented: Matrix, solution: [Int], limit: Int) -> Bool {
+fn is_solution(augmented: Matrix, solution: [Int], limit: Int) -> Bool {
   claim if result { solves(augmented, solution, limit) }
 
   solution.size + 1 == augmented.width

@@ -4,7 +4,7 @@ import ./matrix { Vector, matrix_of }
 fn passes(null_vector: Vector, eigenvector: Vector, limit: Int = 4) -> Bool {
   space = Eigenspace { value: 5, multiplicity: 1, vectors: [eigenvector] }
   answer = Answer { rank: 1, determinant: none, null_space: [null_vector], eigenspaces: [space] }
-  passes_audit(matrix_of([[1, 2], [2, 4]]), answer, columns: 2, limit)
+  multiplies_out(matrix_of([[1, 2], [2, 4]]), answer, columns: 2, limit)
 }
 
 test "the audit passes a right answer, and no wrong one" {

@@ -5,7 +5,7 @@ import ./request { Request }
 import ./step { Operation, Step }
 
 // No entry is beyond the limit, the matrix sends each null vector to zero, and it stretches each
-// eigenvector by its eigenvalue. This doesn't say that the vectors are independent, or all there.
+// eigenvector by its eigenvalue. That they're independent and all there is in promises.stet.
 pub spec fn answer_holds(matrix: Matrix, answer: Answer, columns: Int, limit: Int) -> Bool {
   is_matrix_bounded = every row in matrix.rows { is_bounded(row, limit) }
   null_space_holds = every vector in answer.null_space {
