@@ -24,11 +24,17 @@ pub data System {
 }
 
 pub fn System.coefficients(self) -> Matrix {
+  claim result.rows == @augmented.rows.map(row => row[..row.size - 1])
+
   unknowns = @augmented.width - 1
   Matrix.of(@augmented.rows.map(row => copy row[..unknowns])) else panic("a system has equations")
 }
 
-pub fn System.right_side(self) -> Vector { @augmented.column(@augmented.width - 1) }
+pub fn System.right_side(self) -> Vector {
+  claim result == @augmented.rows.map(row => row[row.size - 1])
+
+  @augmented.column(@augmented.width - 1)
+}
 
 // A system prints with a line for each equation, such as "2 x1 - x3 = 7".
 pub System is Shown {

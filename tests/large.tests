@@ -1,0 +1,18 @@
+// A search that gave up or an audit that panicked would meet every claim, so large sizes are tried.
+import tidymatrix { Request, Solutions, draw_matrix, draw_system }
+import ./rules { check_problem, check_system }
+
+const large = Request { rows: 100, columns: 100, max_entry: 9 }
+
+test "a 100 by 100 matrix can have a chosen determinant" {
+  set_time_limit(120s)
+  request = Request { ..large, determinant: -14 }
+  check_problem(request, draw_matrix(request, seed: 1))
+}
+
+test "a 100 by 100 system can have a chosen rank" {
+  set_time_limit(120s)
+  solutions = each(Solutions.infinitely_many, Solutions.no_solution)
+  request = Request { ..large, rank: 70 }
+  check_system(request, solutions, draw_system(request, solutions, seed: 1))
+}
