@@ -27,6 +27,7 @@ pub fn check_system(request: Request, solutions: Solutions, system: System) {
   expect (system.solution is none) == (solutions == :no_solution)
   if system.solution is some(solution) {
     check_vectors(request, [solution])
+    if request.eigenvalues is none { expect solution[system.answer.rank..].all(free => free == 0) }
     expect oracle.product(rows, solution) == right_side.map(entry => Integer.from_int(entry))
   }
 }

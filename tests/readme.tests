@@ -1,0 +1,14 @@
+import tidymatrix { Request, draw_matrix, draw_system }
+
+// This also notices a change that would give a teacher's saved seed a different problem.
+test "the README's example draws what it shows" {
+  square = Request { rows: 3, columns: 3, max_entry: 9 }
+  problem = draw_matrix(Request { ..square, eigenvalues: [1, 2, 4] }, seed: 1)
+  expect "{problem.matrix}" == "-5  -5  -4\n 0   8   2\n 9  -3   4"
+  spaces = problem.answer.eigenspaces.map(space => "{space.value}: {space.vectors}")
+  expect spaces == ["1: [[3, 2, -7]]", "2: [[1, 1, -3]]", "4: [[1, 3, -6]]"]
+
+  system = draw_system(Request { ..square, determinant: 5 }, :exactly_one, seed: 1)
+  expect "{system}" == "5 x2 - x3 = 4\n-5 x1 + 8 x2 + 2 x3 = 0\n-5 x1 + 4 x2 + 3 x3 = -3"
+  expect system.solution == [2, 1, 1]
+}
