@@ -1,5 +1,4 @@
 // Checks that some null vectors are independent and all there, by tracing them back to the form.
-import ./algebra/grid { Grid }
 import ./algebra/staircase { are_free_columns, owns_column, staircase_is_basis }
 import ./algebra/steps { all_fit, left_part }
 import ./algebra/tracing { before_step, traced }
@@ -26,6 +25,7 @@ pub fn shows_basis(
   free = free_columns(form, columns, shift)
   if vectors.size != free.size { return false }
   for own, vector in vectors {
+    // This is what makes the vectors independent.
     invariant every done in 0..own { owns_column(vectors[done], done, steps, free) }
 
     if vector.size != columns { return false }
@@ -49,7 +49,6 @@ fn free_columns(form: Matrix, columns: Size, shift: Int) -> List<Int> {
 
   var is_pivot = List.filled(columns, false)
   for at, row in form.rows {
-    invariant is_pivot.size == columns
     invariant every column in 0..columns { not is_pivot[column] or has_pivot(start, column) }
 
     lead = first_nonzero(row[..columns], at, shift) else continue
@@ -83,9 +82,7 @@ fn traced_back(vector: [Int], steps: [Step]) -> List<i128>? {
   for at, step in reverse steps {
     invariant traced(entries, steps[..at]) == traced(vector, steps)
 
-    spec later = entries
     if step is :columns(operation) and not trace_one(edit entries, operation) { return none }
-    prove entries == before_step(later, step)
   }
 
   entries

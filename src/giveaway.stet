@@ -10,10 +10,6 @@ pub fn is_free_of_giveaways(rows: [Vector], plan: Plan) -> Bool {
 
   if rows.size != plan.rows or rows.any(row => row.size < plan.columns) { return false }
   for at in 0..rows.size {
-    invariant plan.rank == 0 or every done in 0..at {
-      hides_row(rows, done, plan.columns, plan.rank, plan.max_entry)
-    }
-
     if is_giveaway(rows, at, plan) { return false }
   }
 

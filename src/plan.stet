@@ -127,13 +127,9 @@ proof fn high_powers_are_alike(determinant: Int, size: Int, limit: Int, base: In
   claim meets_hadamard(determinant, size, limit)
     == (determinant * determinant <= base.power(min(size, 64)))
 
-  unfold meets_hadamard(determinant, size, limit)
   if size > 64 {
-    prove base >= 64
     power_grows_with_base(64, base, 64)
     power_grows_with_exponent(base, 64, size)
-    prove Int(64).power(64) > 1 << 126
-    prove determinant * determinant <= 1 << 126
   }
 }
 

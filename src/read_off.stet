@@ -6,10 +6,8 @@ import ./algebra/products { stretched_is_null, zero_products_make_null }
 import ./algebra/solutions {
   false_equation_leaves_none, has_solutions, null_space_counts_solutions,
 }
-import ./algebra/steps {
-  all_fit, determinant_after_steps, flip_sign, follows_steps, left_part, pairs_fit,
-}
-import ./algebra/vectors { has_pivot, is_null, is_null_basis, leads_at }
+import ./algebra/steps { all_fit, determinant_after_steps, flip_sign, follows_steps, left_part }
+import ./algebra/vectors { has_pivot, is_null, leads_at }
 import ./answer { Answer, Eigenspace }
 import ./basis { shows_basis }
 import ./matrix { Matrix, Vector }
@@ -128,11 +126,7 @@ fn shows_eigenspaces(problem: Problem, wanted: Request) -> Bool {
   if wanted.eigenvalues is none { return answer.eigenspaces.is_empty() }
 
   proof reaches_matrix(problem, wanted)
-  for at, space in answer.eigenspaces {
-    invariant every done in answer.eigenspaces[..at] {
-      is_null_basis(grid.shifted(done.value), done.vectors)
-    }
-
+  for space in answer.eigenspaces {
     proof pairs_keep_shift(left_part(simple_form, wanted.columns), steps, space.value)
     prove every vector in space.vectors { is_null(grid.shifted(space.value), vector) } by {
       stretched_is_null(matrix, vector, space.value)
@@ -154,8 +148,6 @@ spec fn scrambled(form: Matrix, steps: [Step], columns: Int) -> Grid {
 proof fn simple_steps_fit(form: Matrix, steps: [Step], wanted: Request, rank: Int) {
   require is_simple_start(form, steps, wanted, rank)
   claim all_fit(steps, wanted.rows, wanted.columns)
-
-  if wanted.eigenvalues is not none { pairs_fit(steps, wanted.rows) }
 }
 
 fn shows_determinant(form: Matrix, steps: [Step], answer: Answer, wanted: Request) -> Bool {
@@ -183,9 +175,7 @@ fn negate_determinant(steps: [Step]) -> Bool {
   claim result == flip_sign(steps)
 
   var is_negated = false
-  for at, step in steps {
-    invariant is_negated == flip_sign(steps[..at])
-
+  for step in steps {
     is_flip = match step {
       :rows(:add(_, _, _)) | :columns(:add(_, _, _)) => false
       :rows(:swap(first, second)) | :columns(:swap(first, second)) => first != second

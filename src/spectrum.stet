@@ -30,11 +30,7 @@ pub fn product_of(values: [Int]) -> Integer {
   claim result.value() == product(values)
 
   var total = Integer.from_int(1)
-  for at, value in values {
-    invariant total.value() == product(values[..at])
-
-    total = total.mul_int(value)
-  }
+  for value in values { total = total.mul_int(value) }
 
   total
 }

@@ -8,7 +8,7 @@ pub spec fn determinant(grid: Grid) -> Int {
   expansion(grid, grid.height)
 }
 
-// Laplace's expansion along the last row.
+// Laplace's expansion along the last row. The size is passed to show that the recursion ends.
 spec fn expansion(grid: Grid, size: Int) -> Int {
   opaque
 
@@ -41,7 +41,6 @@ pub proof fn expands_along_last_row(grid: Grid) {
 
   last = grid.height - 1
   unfold determinant(grid)
-  unfold expansion(grid, grid.height)
   prove every column in 0..grid.height {
     determinant(grid.minor(last, column)) == expansion(grid.minor(last, column), last)
   }
@@ -149,12 +148,6 @@ proof fn swapping_neighbors_negates(left: Int, before: Grid, after: Grid) {
     j => term(after, last, j),
     j => -term(before, last, j),
   )
-  sum_scaled(
-    range_list(0, before.height),
-    -1,
-    j => term(before, last, j),
-    j => -term(before, last, j),
-  )
   expands_along_last_row(before)
   expands_along_last_row(after)
 }
@@ -245,6 +238,7 @@ proof fn minors_commute(grid: Grid, row: Int, column: Int) {
     }
   }
 
+  // Either order leaves out the same two rows and two columns.
   same_entries(grid.minor(last, column).minor(row, last - 1), rest)
   same_entries(grid.minor(row, last).minor(last - 1, column), rest)
 }
@@ -254,9 +248,7 @@ pub proof fn transposing_keeps_determinant(grid: Grid) {
   decreases grid.height
   claim determinant(grid.transposed()) == determinant(grid)
 
-  if grid.height == 0 {
-    same_entries(grid.transposed(), grid)
-  } else {
+  if grid.height > 0 {
     last = grid.height - 1
     prove every i in 0..grid.height { term(grid.transposed(), last, i) == term(grid, i, last) } by {
       same_entries(grid.transposed().minor(last, i), grid.minor(i, last).transposed())

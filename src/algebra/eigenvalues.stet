@@ -4,7 +4,7 @@ import ../request { product }
 import ../step { Operation, Step }
 import ./determinant { determinant, expands_along_last_row, term }
 import ./grid { Grid, same_entries }
-import ./steps { determinant_after_steps, flip_sign, pairs_fit }
+import ./steps { determinant_after_steps, flip_sign }
 
 // The characteristic polynomial is the product of (value - x) over the values. It's enough that two
 // polynomials agree at every Int.
@@ -33,7 +33,6 @@ pub proof fn determinant_of_triangle(grid: Grid, diagonal: [Int]) {
     expands_along_last_row(grid)
     prove every column in 0..last { term(grid, last, column) == 0 }
     sum_bounds(range_list(0, last), column => term(grid, last, column), 0, 0)
-    prove determinant(grid) == term(grid, last, last)
   }
 }
 
@@ -43,14 +42,12 @@ pub proof fn pairs_keep_eigenvalues(form: Grid, diagonal: [Int], steps: [Step], 
     are_paired(steps, form.height)
   claim has_eigenvalues(form.after_all(steps), values)
 
-  pairs_fit(steps, form.height)
   prove every x: Int {
     determinant(form.after_all(steps).shifted(x)) == product(less(values, x))
   } by {
     pairs_keep_shift(form, steps, x)
     determinant_after_steps(form.shifted(x), steps)
     determinant_of_triangle(form.shifted(x), less(diagonal, x))
-    permutation_map(diagonal, values, value => value - x)
     order_keeps_product(less(diagonal, x), less(values, x))
   }
 }
@@ -67,14 +64,11 @@ pub proof fn pairs_keep_shift(grid: Grid, steps: [Step], x: Int) {
     pair = steps.size / 2 - 1
     earlier = steps[..2 * pair]
     pairs_keep_shift(grid, earlier, x)
-    prove steps[2 * pair] is :rows(_)
     if steps[2 * pair] is :rows(operation) {
       prove steps[2 * pair + 1] == :columns(operation.counterpart())
-      prove steps[..2 * pair + 1][..2 * pair] == earlier
       pair_keeps_shift(grid.after_all(earlier), operation, x)
       unfold grid.after_all(steps) 2
       unfold grid.shifted(x).after_all(steps) 2
-      unfold flip_sign(steps) 2
     }
   }
 }
@@ -112,9 +106,5 @@ proof fn product_without(values: [Int], at: Int) {
   claim product(values) == product(values.without(at)) * values[at]
 
   last = values.size - 1
-  if at < last {
-    product_without(values[..last], at)
-    prove values.without(at)[..last - 1] == values[..last].without(at)
-    prove product(values.without(at)) == product(values[..last].without(at)) * values[last]
-  }
+  if at < last { product_without(values[..last], at) }
 }

@@ -101,14 +101,4 @@ pub proof fn same_entries(first: Grid, second: Grid) {
   }
 
   claim first == second
-
-  prove every row in 0..first.height { first.cells[row] == second.cells[row] } by {
-    prove every column in 0..first.width {
-      first.cells[row][column] == second.cells[row][column]
-    } by {
-      prove first.at(row, column) == second.at(row, column)
-      unfold first.at(row, column)
-      unfold second.at(row, column)
-    }
-  }
 }

@@ -9,13 +9,6 @@ pub proof fn dot_is_row_times(matrix: Matrix, row: Int, vector: [Int]) {
 
   spec grid = left_part(matrix, vector.size)
   claim dot(matrix.rows[row], vector) == row_times(grid, row, vector)
-
-  unfold row_times(grid, row, vector)
-  sum_same(
-    range_list(0, vector.size),
-    at => matrix.rows[row][at] * item(vector, at),
-    at => grid.at(row, at) * item(vector, at),
-  )
 }
 
 pub proof fn zero_products_make_null(matrix: Matrix, vector: [Int]) {
@@ -46,6 +39,5 @@ pub proof fn stretched_is_null(matrix: Matrix, vector: [Int], value: Int) {
       at => shifted.at(row, at) * item(vector, at),
     )
     unfold row_times(grid, row, vector)
-    unfold row_times(shifted, row, vector)
   }
 }

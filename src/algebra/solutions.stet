@@ -52,7 +52,6 @@ pub proof fn false_equation_leaves_none(form: Matrix, steps: [Step], augmented: 
   claim has_solutions(augmented, :no_solution)
 
   start = left_part(form, augmented.width)
-  prove all_fit(steps, augmented.rows.size, augmented.width)
   follows_steps(form, steps, augmented, augmented.width)
   prove every x: Fractions { not satisfies(augmented, x) } by {
     extended = x.numerators + [-x.denominator]
@@ -61,8 +60,6 @@ pub proof fn false_equation_leaves_none(form: Matrix, steps: [Step], augmented: 
     tracing_keeps_the_rest(extended, steps, augmented.rows.size, unknowns)
     pivot_forces_zero(start, traced(extended, steps), unknowns)
   }
-
-  unfold has_solutions(augmented, :no_solution)
 }
 
 proof fn solution_extends_to_null(augmented: Matrix, x: Fractions) {
@@ -126,6 +123,4 @@ pub proof fn null_space_counts_solutions(augmented: Matrix, solution: [Int], bas
 proof fn nothing_spans_only_zero(x: [Int], vectors: [List<Int>]) {
   require vectors.is_empty(), is_in_span(x, vectors)
   claim is_zero(x)
-
-  unfold is_in_span(x, vectors)
 }

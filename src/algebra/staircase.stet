@@ -4,8 +4,8 @@ import ./grid { Grid }
 import ./steps { all_fit }
 import ./tracing { null_traces_to_null, only_zero_traces_to_zero, traced, tracing_is_linear }
 import ./vectors {
-  Fractions, Numbers, add_up_to, are_independent, combination, has_pivot, is_in_span, is_null,
-  is_null_basis, is_zero, item, mix, row_times_is_linear, pivots_force_zeros,
+  Fractions, Numbers, add_up_to, combination, has_pivot, is_in_span, is_null, is_null_basis,
+  is_zero, item, mix, row_times_is_linear, pivots_force_zeros,
 }
 
 // Every column of the form is one of these, or has a pivot.
@@ -32,7 +32,6 @@ pub proof fn staircase_is_basis(form: Grid, steps: [Step], vectors: [List<Int>],
   require is_staircase(form, steps, vectors, free)
   claim is_null_basis(form.after_all(steps), vectors)
 
-  prove vectors[..vectors.size] == vectors
   prove every x: Numbers {
     not is_null(form.after_all(steps), x.items) or is_in_span(x.items, vectors)
   } by {
@@ -53,8 +52,6 @@ pub proof fn staircase_is_basis(form: Grid, steps: [Step], vectors: [List<Int>],
       prove item(traced(vectors[own], steps), free[own]) != 0
     }
   }
-
-  unfold is_null_basis(form.after_all(steps), vectors)
 }
 
 // In a mix of the first vectors, only one of them reaches each free column.
@@ -81,11 +78,8 @@ proof fn free_column_shows_weight(
     last = weights.size - 1
     earlier = combination(weights[..last], vectors[..last], form.width)
     free_column_shows_weight(form, steps, vectors, free, weights[..last], own)
-    prove vectors[..weights.size][..last] == vectors[..last]
     prove total == mix(1, earlier, weights[last], vectors[last])
     tracing_is_linear(1, earlier, weights[last], vectors[last], steps)
-    prove owns_column(vectors[last], last, steps, free)
-    cases own == last
   }
 }
 
@@ -158,6 +152,4 @@ proof fn span_grows(vectors: [List<Int>], scale: Int, x: [Int], share: Int) {
 proof fn shows_span(weights: Fractions, vectors: [List<Int>], x: [Int]) {
   require add_up_to(weights, vectors, x)
   claim is_in_span(x, vectors)
-
-  unfold is_in_span(x, vectors)
 }

@@ -1,6 +1,6 @@
 // What steps do to a grid, and to its determinant.
 import ../matrix { Matrix }
-import ../meaning { are_paired, entry_at, is_step, leads_to, stays_below }
+import ../meaning { entry_at, is_step, leads_to, stays_below }
 import ../step { Operation, Step }
 import ./determinant {
   determinant, is_linear_in_column, swapping_columns_negates, transposing_keeps_determinant,
@@ -21,18 +21,6 @@ pub spec fn fits(step: Step, height: Int, width: Int) -> Bool {
 
 pub spec fn all_fit(steps: [Step], height: Int, width: Int) -> Bool {
   every step in steps { fits(step, height, width) }
-}
-
-pub proof fn pairs_fit(steps: [Step], size: Int) {
-  require are_paired(steps, size)
-  claim all_fit(steps, size, size)
-
-  prove every at, step in steps { fits(step, size, size) } by {
-    pair = at / 2
-    prove steps[2 * pair] is :rows(operation)
-      and stays_below(operation, size)
-      and steps[2 * pair + 1] == :columns(operation.counterpart())
-  }
 }
 
 // The steps that a draft records do the same to its grid.
@@ -102,6 +90,8 @@ proof fn determinant_after_rows(grid: Grid, operation: Operation) {
   same_entries(grid.after_rows(operation).transposed(), grid.transposed().after_columns(operation))
   determinant_after_columns(grid.transposed(), operation)
   transposing_keeps_determinant(grid)
+
+  // The step was taken on the transpose's columns, so transpose back.
   transposing_keeps_determinant(grid.after_rows(operation))
 }
 

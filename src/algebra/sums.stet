@@ -18,7 +18,6 @@ pub proof fn sum_is_linear(
     sum_is_linear(last, a, f, b, g, mixed)
     prove range_list(0, count).sum(f) == range_list(0, last).sum(f) + f(last)
     prove range_list(0, count).sum(g) == range_list(0, last).sum(g) + g(last)
-    prove range_list(0, count).sum(mixed) == range_list(0, last).sum(mixed) + mixed(last)
   }
 }
 

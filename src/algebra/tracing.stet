@@ -2,7 +2,7 @@
 import ../meaning { stays_below, swapped }
 import ../step { Operation, Step }
 import ./grid { Grid }
-import ./steps { all_fit, fits }
+import ./steps { all_fit }
 import ./sums { sum_differs_at_two, sum_is_linear }
 import ./vectors { is_null, is_zero, item, mix, row_times }
 
@@ -42,7 +42,6 @@ pub proof fn tracing_is_linear(a: Int, x: [Int], b: Int, y: [Int], steps: [Step]
     mixed_first = before_step(mix(a, x, b, y), last)
     mixed_last = mix(a, before_step(x, last), b, before_step(y, last))
     prove every at in 0..x.size { mixed_first[at] == mixed_last[at] }
-    prove mixed_first == mixed_last
     tracing_is_linear(a, before_step(x, last), b, before_step(y, last), steps[..steps.size - 1])
   }
 }
@@ -55,14 +54,6 @@ pub proof fn only_zero_traces_to_zero(x: [Int], steps: [Step], height: Int) {
   if steps.last() is some(last) {
     earlier = before_step(x, last)
     only_zero_traces_to_zero(earlier, steps[..steps.size - 1], height)
-    prove fits(last, height, x.size)
-    if is_zero(earlier) {
-      prove every at in 0..x.size { x[at] == 0 } by {
-        prove earlier[at] == 0
-        if last is :columns(:add(target, _, _)) { prove earlier[target] == 0 }
-        if last is :columns(:swap(first, second)) { prove earlier[swapped(at, first, second)] == 0 }
-      }
-    }
   }
 }
 
@@ -84,10 +75,7 @@ pub proof fn null_traces_to_null(form: Grid, steps: [Step], x: [Int]) {
 
   if steps.last() is some(last) {
     earlier = steps[..steps.size - 1]
-    if last is :rows(operation) {
-      null_before_rows(form.after_all(earlier), operation, x)
-      prove before_step(x, last) == x
-    }
+    if last is :rows(operation) { null_before_rows(form.after_all(earlier), operation, x) }
 
     if last is :columns(operation) { null_before_columns(form.after_all(earlier), operation, x) }
     null_traces_to_null(form, earlier, before_step(x, last))
@@ -142,9 +130,6 @@ proof fn mixed_row_gives_zero(
     j => grid.at(row, j) * item(x, j),
   )
   prove row_times(known, first, x) == 0 and row_times(known, second, x) == 0
-  unfold row_times(known, first, x)
-  unfold row_times(known, second, x)
-  unfold row_times(grid, row, x)
 }
 
 proof fn null_before_columns(grid: Grid, operation: Operation, x: [Int]) {
@@ -154,8 +139,6 @@ proof fn null_before_columns(grid: Grid, operation: Operation, x: [Int]) {
   changed = grid.after_columns(operation)
   y = before_step(x, :columns(operation))
   prove every row in 0..grid.height { row_times(grid, row, y) == row_times(changed, row, x) } by {
-    unfold row_times(grid, row, y)
-    unfold row_times(changed, row, x)
     if operation is :add(target, source, _) {
       sum_differs_at_two(
         grid.width,

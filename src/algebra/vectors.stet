@@ -85,9 +85,6 @@ pub proof fn row_times_is_linear(grid: Grid, a: Int, x: [Int], b: Int, y: [Int])
       j => grid.at(row, j) * item(y, j),
       j => grid.at(row, j) * item(mixed, j),
     )
-    unfold row_times(grid, row, x)
-    unfold row_times(grid, row, y)
-    unfold row_times(grid, row, mixed)
   }
 }
 
@@ -108,7 +105,6 @@ pub proof fn pivot_forces_zero(grid: Grid, x: [Int], column: Int) {
 
   prove every row in 0..grid.height { not leads_at(grid, row, column) or x[column] == 0 } by {
     sum_differs_at(range_list(0, grid.width), column, j => grid.at(row, j) * item(x, j), _ => 0)
-    unfold row_times(grid, row, x)
     prove row_times(grid, row, x) == grid.at(row, column) * x[column]
   }
 }
