@@ -57,22 +57,38 @@ No row is all zeros, has just one nonzero entry, or is a multiple of another, ex
 
 ## Failures
 - **`Contradiction`** means that the request can't be met, and says why. An example is a nonzero determinant with deficient rank.
-- **`NotFound`** means that the search gave up, after `max_attempts` simple forms (an optional last argument, 2,000 by default). Either nothing within the limit is free of giveaways, or so little is that the search missed it. A larger `max_entry` is the cure.
+- **`NotFound`** means that the search gave up, after `max_attempts` simple forms (an optional last argument, 2,000 by default). Either nothing within the limit is free of giveaways, or the search missed what is, as it can when an eigenvalue is near the limit or past it. A larger `max_entry` is the cure.
 
 A classroom problem usually takes under a millisecond, and a 100 by 100 one from milliseconds to seconds. Giving up is slower, and can take minutes at 30 rows or more, so lower `max_attempts` there. Large matrices come out with many zeros.
 
 ## What's proved, checked and tested
 **Proved,** for every call that returns or fails:
 - Undoing the recorded steps restores the simple form exactly, with no overflow on the way.
-- If no rank fits the shape, the rank, the determinant, the zero eigenvalues and the number of solutions all at once, the request is refused. A refusal blames the rank only if none fits.
+- A request is refused exactly when one of these is true of it:
+  - Its size or its limit is below 1, it asks for the determinant or eigenvalues of a matrix that isn't square, or it has the wrong number of eigenvalues.
+  - No rank fits the shape, the rank, the determinant, the zero eigenvalues and the number of solutions all at once.
+  - The eigenvalues don't multiply to the determinant.
+  - The determinant is past Hadamard's bound for the limit, or the eigenvalues are past the bound on their sum or Schur's bound on their squares.
+- The reason that's given is true. For the four reasons that blame the rank, that only means that no rank fits.
 - Every refusal comes before a random generator is made.
+- A system's `coefficients()` and `right_side()` are the two parts of `augmented`.
 
-**Checked on every call,** by multiplying out in exact arithmetic. It's proved that nothing is returned without passing, and a problem that didn't pass would cause a panic.
+That no matrix could meet such a request is textbook linear algebra, which isn't proved here. It's tested on the properties of real matrices: every 3 by 3 one with entries from -1 to 1, generated ones up to 5 by 5, and ones that reach the bounds exactly.
+
+**Checked on every call,** in exact arithmetic. It's proved that whatever is returned has all of these, since a problem that didn't pass would cause a panic.
+- The size, rank, determinant, eigenvalues and number of solutions are the ones that you asked for, and the answer's rank, determinant and multiplicities are the matrix's own.
+- The null space and each eigenspace are bases: their vectors belong there, are independent, and leave nothing out. Each requested eigenvalue has one eigenspace.
+- A system comes with a solution exactly when it has one, and that solution meets every equation.
 - No entry of the problem, or of a vector in its answer, exceeds the limit.
-- The solution meets every equation, each null vector goes to zero, and each eigenvector is stretched by its eigenvalue.
+- Apart from a right side, the simple form is triangular. It has the eigenvalues on its diagonal if you asked for them. If you didn't, the steps are on rows alone, and the form is reduced unless it's invertible.
+- There are no giveaway rows. With more than one row and a rank above 0, the problem isn't its own simple form.
 
-**Only tested,** mostly against separate big-integer elimination:
-- The size, rank, determinant, eigenvalues and number of solutions are the ones that you asked for, and the answer's bases are independent and complete.
-- There are no giveaway rows.
-- The other refusals are right, such as a determinant that's too large for the limit, or isn't the product of the eigenvalues.
-- The search finds ordinary problems, and doesn't panic.
+The checks read most of this off the simple form, and src/algebra proves that it carries over to the scrambled matrix. The proofs start from these definitions: the determinant is Laplace's expansion, the eigenvalues are the roots of the characteristic polynomial, the rank is the number of columns less the size of a basis of the null space, and solutions may be fractions.
+
+**Only tested:**
+- The search finds ordinary problems, up to 100 by 100, and doesn't panic. On generated requests up to 5 by 5, it has to succeed whenever the limit is at least 9 and three times the determinant and each eigenvalue.
+- Which of the four reasons a refusal gives when it blames the rank.
+- The choices that a request leaves open, such as a rank that's left out, and the other rules at the end of NOTES.md.
+- How matrices, systems and steps print, and that a seed repeats its problem.
+
+The tests also compare drawn problems with separate big-integer elimination, which shares nothing with those definitions.
