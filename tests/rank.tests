@@ -41,3 +41,10 @@ test "the search gives up rather than return a giveaway" {
   request = Request { rows: 3, columns: 2, max_entry: 1 }
   expect draw_matrix(request, seed: 1, max_attempts: 20) fails NotFound { attempts: 20 }
 }
+
+test "a generous limit doesn't bring entries near it" {
+  request = Request { rows: 3, columns: 3, max_entry: 1_000_000_000, rank: each(2, 3) }
+  for seed in 0..100 {
+    expect draw_matrix(request, seed).matrix.is_within(1_000_000)
+  }
+}
