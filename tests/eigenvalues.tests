@@ -1,4 +1,5 @@
 import tidymatrix { Answer, Request, draw_matrix }
+import ../src/oracle
 import ./rules { check_problem }
 
 fn checked_answer(values: [Int], max_entry: Int = 9, rank: Int? = none, seed: Int = 1) -> Answer {
@@ -38,6 +39,12 @@ test "a repeated eigenvalue has a full set of eigenvectors, unless it's the only
   expect vector_counts(checked_answer([0, 5, 0])) == [2, 1]
   expect vector_counts(checked_answer([2, 2, 2])) == [1]
   expect vector_counts(checked_answer([0, 0, 0])) == [1]
+}
+
+test "repeated zero eigenvalues don't make the rows multiples of each other" {
+  request = Request { rows: 3, columns: 3, max_entry: 9, eigenvalues: [0, 0, 5] }
+  rows = draw_matrix(request, seed: 0).matrix.rows
+  for at in 0..3 { expect oracle.rank_of([rows[at], rows[(at + 1) % 3]]) == 2 }
 }
 
 test "with room to spare, no column shows an eigenvalue" {
