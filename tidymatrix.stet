@@ -16,7 +16,7 @@ import ./src/meaning { answer_holds, has_no_giveaways, has_size, is_simple_start
 import ./src/plan { Plan }
 import ./src/problem
 import ./src/promises { has_properties }
-import ./src/request { allows_rank, is_consistent, is_true_reason }
+import ./src/request { allows_rank, is_consistent, is_high_enough, is_true_reason }
 import ./src/scramble { scramble }
 import ./src/simple_form { SimpleForm }
 import ./src/step
@@ -55,6 +55,7 @@ pub fn draw_matrix(wanted: Request, seed: Int, max_attempts: Size = default_atte
     is_simple_start(result.simple_form, result.steps, wanted, result.answer.rank)
   }
 
+  claim if succeeds { is_high_enough(result.answer.rank, wanted, none) }
   claim if succeeds {
     has_no_giveaways(result.matrix.rows, wanted.columns, result.answer.rank, wanted.max_entry)
   }
@@ -98,6 +99,7 @@ pub fn draw_system(
     is_simple_start(result.simple_form, result.steps, wanted, result.answer.rank)
   }
 
+  claim if succeeds { is_high_enough(result.answer.rank, wanted, solutions) }
   claim if succeeds {
     has_no_giveaways(result.augmented.rows, wanted.columns, result.answer.rank, wanted.max_entry)
   }

@@ -2,8 +2,8 @@
 // random.
 import big { Integer }
 import ./request {
-  Contradiction, Request, Solutions, allows_rank, is_consistent, is_true_reason, meets_hadamard,
-  meets_schur,
+  Contradiction, Request, Solutions, allows_rank, is_consistent, is_high_enough, is_true_reason,
+  meets_hadamard, meets_schur,
 }
 import ./spectrum { product_of }
 
@@ -22,6 +22,7 @@ pub type Plan {
 
 pub fn Plan.of(request: Request, solutions: Solutions? = none) -> Plan fails Contradiction {
   claim if succeeds { allows_rank(request, solutions, result.rank) }
+  claim if succeeds { is_high_enough(result.rank, request, solutions) }
 
   // A request is refused exactly when there's a reason to, and the reason that's given is true.
   claim succeeds == is_consistent(request, solutions)

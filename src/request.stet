@@ -67,6 +67,11 @@ pub spec fn allows_rank(request: Request, solutions: Solutions?, rank: Int) -> B
   fits_shape and fits_rank and fits_determinant and fits_eigenvalues and fits_solutions
 }
 
+// Below rank 2 every row is a giveaway, so only the request itself may bring the rank that low.
+pub spec fn is_high_enough(rank: Int, request: Request, solutions: Solutions?) -> Bool {
+  rank >= 2 or every other: Int { other <= rank or not allows_rank(request, solutions, other) }
+}
+
 // No reason to refuse the request is true of it.
 pub spec fn is_consistent(request: Request, solutions: Solutions?) -> Bool {
   every reason: Contradiction { not is_true_reason(reason, request, solutions) }
