@@ -51,9 +51,9 @@ pub fn Plan.of(request: Request, solutions: Solutions? = none) -> Plan fails Con
     fail :determinant_beyond_limit
   }
 
-  // The lowest rank gives 0 a full set of eigenvectors, but with no other value that's all zeros.
+  // Beside other eigenvalues, a low rank gives 0 more eigenvectors. Below 2 it forces giveaways.
   is_low_better = eigenvalues is some(values) and values.any(value => value != 0)
-  rank = if is_low_better { ranks.low } else { ranks.high }
+  rank = if is_low_better { max(ranks.low, min(2, ranks.high)) } else { ranks.high }
   Plan { rows, columns, max_entry, rank, determinant, eigenvalues, solutions }
 }
 

@@ -39,9 +39,15 @@ test "eigenvalues have to agree with the size, the rank and the determinant" {
 
 test "zero eigenvalues leave a range of ranks" {
   request = Request { ..square(3), eigenvalues: [0, 0, 3] }
-  expect Plan.of(request).rank == 1
+  expect Plan.of(Request { ..request, rank: 1 }).rank == 1
   expect Plan.of(Request { ..request, rank: 2 }).rank == 2
   expect Plan.of(Request { ..request, rank: each(0, 3) }) fails :eigenvalues_against_rank
+}
+
+test "with eigenvalues, a rank that's left out is the lowest that forces no giveaways" {
+  expect Plan.of(Request { ..square(2), eigenvalues: [0, 3] }).rank == 1
+  expect Plan.of(Request { ..square(4), eigenvalues: [0, 0, 0, 3] }).rank == 2
+  expect Plan.of(Request { ..square(5), eigenvalues: [0, 0, 1, 2, 3] }).rank == 3
 }
 
 test "eigenvalues are refused if their sum or their squares are too large" {

@@ -36,7 +36,8 @@ test "eigenvalues can be further apart than the limit, or beyond it" {
 
 test "a repeated eigenvalue has a full set of eigenvectors, unless it's the only one" {
   expect vector_counts(checked_answer([2, 5, 2])) == [2, 1]
-  expect vector_counts(checked_answer([0, 5, 0])) == [2, 1]
+  expect vector_counts(checked_answer([0, 5, 0], rank: 1)) == [2, 1]
+  expect vector_counts(checked_answer([0, 5, 0, 2])) == [2, 1, 1]
   expect vector_counts(checked_answer([2, 2, 2])) == [1]
   expect vector_counts(checked_answer([0, 0, 0])) == [1]
 }

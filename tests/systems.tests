@@ -49,7 +49,8 @@ test "a system's coefficients can have chosen eigenvalues" {
 test "a singular system can be had when multiples of its eigenvalue don't fit the right side" {
   solutions = each(Solutions.infinitely_many, Solutions.no_solution)
   eigenvalues: List<Int> = each([5, 0], [8, 0], [0, 0, 5], [0, 0, 0, -3])
-  request = Request { rows: eigenvalues.size, columns: eigenvalues.size, max_entry: 9, eigenvalues }
+  size = eigenvalues.size
+  request = Request { rows: size, columns: size, max_entry: 9, rank: 1, eigenvalues }
   for seed in 0..5 {
     system = draw_system(request, solutions, seed)
     check_system(request, solutions, system)
