@@ -57,3 +57,8 @@ test "a singular system can be had when multiples of its eigenvalue don't fit th
     expect system.right_side().any(entry => entry != 0)
   }
 }
+
+test "a system whose eigenvalues are all 0 isn't solved by setting every unknown to 0" {
+  request = Request { rows: 2, columns: 2, max_entry: 9, eigenvalues: [0, 0] }
+  expect draw_system(request, :infinitely_many, seed: 0).right_side() != [0, 0]
+}
