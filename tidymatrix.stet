@@ -12,7 +12,9 @@ import ./src/dice { Dice }
 import ./src/draft { Draft }
 import ./src/giveaway { has_bare_column }
 import ./src/matrix
-import ./src/meaning { answer_holds, has_no_giveaways, has_size, is_simple_start, solves }
+import ./src/meaning {
+  answer_holds, has_no_giveaways, has_nonzero_right_side, has_size, is_simple_start, solves,
+}
 import ./src/plan { Plan }
 import ./src/problem
 import ./src/promises { has_properties }
@@ -113,6 +115,7 @@ pub fn draw_system(
     answer_holds(result.augmented, result.answer, wanted.columns, wanted.max_entry)
   }
 
+  claim if succeeds and result.answer.rank > 0 { has_nonzero_right_side(result.augmented) }
   claim if succeeds { has_solutions(result.augmented, solutions) }
   claim if succeeds { (result.solution is none) == (solutions == :no_solution) }
   claim if succeeds and result.solution is some(solution) {

@@ -29,6 +29,11 @@ pub spec fn solves(augmented: Matrix, solution: [Int], limit: Int) -> Bool {
   }
 }
 
+// Setting every unknown to 0 doesn't solve the system.
+pub spec fn has_nonzero_right_side(augmented: Matrix) -> Bool {
+  any row in 0..augmented.rows.size { entry_at(augmented, row, augmented.width - 1) != 0 }
+}
+
 pub spec fn stretches(matrix: Matrix, vector: [Int], factor: Int) -> Bool {
   vector.size == matrix.rows.size
     and every at, row in matrix.rows { dot(row, vector) == factor * vector[at] }

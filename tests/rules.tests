@@ -17,6 +17,7 @@ pub fn check_system(request: Request, solutions: Solutions, system: System) {
   right_side = system.right_side()
   check_matrix(request, rows, system.answer)
   expect right_side.all(entry => -request.max_entry <= entry <= request.max_entry)
+  expect system.answer.rank == 0 or right_side.any(entry => entry != 0)
   for at, row in rows { expect system.augmented.rows[at] == row + [right_side[at]] }
   form = system.simple_form.rows.map(row => copy row[..request.columns])
   check_origin(request, form, system.steps, rows, system.answer)
