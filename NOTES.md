@@ -20,6 +20,7 @@
 - A square matrix of full rank gets a determinant from -10 to 10, unless a determinant or eigenvalues were asked for.
 - The limit is a ceiling, and a generous one doesn't bring entries near it. It has to be at least 1, even at rank 0.
 - Without eigenvalues, the pivots are in the first columns, and the solution has its free unknowns at 0. With eigenvalues they may not be.
+- Above rank 0, a system's right side isn't all zeros.
 - Above rank 1, no row of a reduced simple form is left in the problem.
 - A column that shows an eigenvalue, by being blank off the diagonal, is avoided but not ruled out.
 - Rows and columns count from 0 in data, and from 1 in what's printed.

@@ -5,7 +5,9 @@ import ./answer { Answer, Eigenspace }
 import ./draft { Draft }
 import ./giveaway { is_free_of_giveaways }
 import ./matrix { Matrix, are_within }
-import ./meaning { answer_holds, dot, has_no_giveaways, has_size, solves, stretches }
+import ./meaning {
+  answer_holds, dot, has_no_giveaways, has_nonzero_right_side, has_size, solves, stretches,
+}
 import ./origin { has_simple_start }
 import ./plan { Plan }
 import ./problem { Problem, System }
@@ -71,6 +73,7 @@ pub fn audited_system(draft: Draft, wanted: Request, count: Solutions, plan: Pla
     wanted,
     plan,
   )
+  claim result.answer.rank == 0 or has_nonzero_right_side(result.augmented)
   claim has_solutions(result.augmented, count)
     and (result.solution is none) == (count == :no_solution)
   claim if result.solution is some(solution) {
@@ -78,6 +81,10 @@ pub fn audited_system(draft: Draft, wanted: Request, count: Solutions, plan: Pla
   }
 
   problem = audited_problem(draft, wanted, plan)
+  if problem.answer.rank != 0 and problem.matrix.rows.all(row => row[wanted.columns] == 0) {
+    panic("a right side is only zeros at rank 0")
+  }
+
   solution = draft.solution()
   if solution is some(found) and not is_solution(problem.matrix, found, wanted.max_entry) {
     panic("scrambling keeps the solution true, and within the limit")

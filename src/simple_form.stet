@@ -21,8 +21,7 @@ fn with_right_side(form: SimpleForm, plan: Plan, edit dice: Dice) -> SimpleForm?
   // The free unknowns are usually 0. But with the eigenvalues 5 and 0, that makes the right side 5
   // times an eigenvector, which is past a limit of 9 as soon as the rows differ.
   uses_free = dice.is_unusual and plan.eigenvalues is not none
-  used = if uses_free { plan.columns } else { plan.rank }
-  solution = dice.vector(used) + List.filled(plan.columns - used, 0)
+  solution = if uses_free { dice.vector(plan.columns) } else { on_pivots(form.matrix, edit dice) }
   var matrix = Matrix.zeros(plan.rows, plan.columns + 1)
   for row, entries in form.matrix.rows {
     for column, entry in entries { matrix.set(row, column, entry) }
@@ -35,9 +34,18 @@ fn with_right_side(form: SimpleForm, plan: Plan, edit dice: Dice) -> SimpleForm?
     return SimpleForm { matrix, answer: form.answer }
   }
 
-  // A right side of zeros always fits, so it would crowd out the better ones.
+  // Free unknowns can cancel the rest, and a right side of zeros gives a solution away.
   if uses_free and matrix.column(plan.columns).all(entry => entry == 0) { return none }
   SimpleForm { matrix, answer: form.answer, solution }
+}
+
+// Draws a vector that's 0 outside the pivots' columns. Those are independent, so above rank 0 the
+// form can't send it to zero. They aren't always the first columns, as [[0, 1], [0, 0]] shows.
+fn on_pivots(form: Matrix, edit dice: Dice) -> Vector {
+  pivots = form.rows.filter_map(row => row.find_where(entry => entry != 0))
+  var vector = List.filled(form.width, 0)
+  for at, entry in dice.vector(pivots.size) { vector[pivots[at]] = entry }
+  vector
 }
 
 fn left_side(plan: Plan, edit dice: Dice) -> SimpleForm? {
