@@ -11,6 +11,12 @@ test "every classroom determinant can be had, even a prime beyond the limit" {
   for determinant in -60..=60 { check_determinant(size, max_entry: 9, determinant) }
 }
 
+test "a determinant with many factors can be had when only one split of them fits" {
+  // [[9, 7], [-7, 9]] has this determinant. Its simple form has the diagonal 1, 130.
+  request = Request { rows: 2, columns: 2, max_entry: 9, determinant: 130 }
+  for seed in 0..10 { check_problem(request, draw_matrix(request, seed)) }
+}
+
 test "a single entry is its own determinant" {
   check_determinant(1, max_entry: 9, determinant: each(-9, 0, 4))
 }
