@@ -17,6 +17,23 @@ test "a determinant with many factors can be had when only one split of them fit
   for seed in 0..10 { check_problem(request, draw_matrix(request, seed)) }
 }
 
+test "the determinant of any 2 by 2 matrix of nonzero digits can be had within its limit" {
+  max_entry = each(1..=9)
+  var products = Set<Int>(), determinants = Set<Int>()
+  for first in 1..=max_entry {
+    for second in 1..=max_entry { products.extend([first * second, -first * second]) }
+  }
+
+  for diagonal in products {
+    for other in products { determinants.add(diagonal - other) }
+  }
+
+  for determinant in determinants {
+    request = Request { rows: 2, columns: 2, max_entry, determinant }
+    for seed in 0..5 { check_problem(request, draw_matrix(request, seed)) }
+  }
+}
+
 test "a single entry is its own determinant" {
   check_determinant(1, max_entry: 9, determinant: each(-9, 0, 4))
 }
