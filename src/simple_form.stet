@@ -100,6 +100,9 @@ fn factors(number: Int, count: Size, edit dice: Dice) -> List<Int> {
   var shares = List.filled(count - 1, 1), rest = number
   for divisor in 2..100 {
     while rest % divisor == 0 {
+      // Most matrices have nearly all of their determinant in the last pivot, and a tight limit may
+      // leave only those.
+      if dice.is_unusual and dice.below(divisor) != 0 { break }
       at = dice.below(count)
       if at == shares.size or shares[at] > (rest / divisor).abs() { break }
       shares[at] *= divisor

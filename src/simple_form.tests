@@ -20,7 +20,7 @@ test "a reduced form has its rank, and a whole basis of its null space" {
 
 test "factors multiply to their number" (number: Int, extra: u8, seed: Int) {
   if number == 0 { return }
-  var dice = Dice.new(random.new(seed), max_entry: 9, attempt: 0), product: i128 = 1
+  var dice = Dice.new(random.new(seed), max_entry: 9, attempt: each(0, 51)), product: i128 = 1
   for factor in factors(number, 1 + Int(extra), edit dice) { product *= factor }
   expect product == number
 }
