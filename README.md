@@ -69,7 +69,7 @@ A classroom problem usually takes under a millisecond, and a 100 by 100 one from
   - No rank fits the shape, the rank, the determinant, the zero eigenvalues and the number of solutions all at once.
   - The eigenvalues don't multiply to the determinant.
   - The determinant is past Hadamard's bound for the limit, or the eigenvalues are past the bound on their sum or Schur's bound on their squares.
-- The reason that's given is true. For the four reasons that blame the rank, that only means that no rank fits.
+- The reason that's given is true. If no rank fits, it names the property that ruled out the last one, taking the rank, the determinant, the eigenvalues and the solutions in that order.
 - Every refusal comes before a random generator is made.
 - A system's `coefficients()` and `right_side()` are the two parts of `augmented`.
 
@@ -87,7 +87,6 @@ The checks read most of this off the simple form, and src/algebra proves that it
 
 **Only tested:**
 - The search finds ordinary problems, up to 100 by 100, and doesn't panic. On generated requests up to 5 by 5, it has to succeed whenever the limit is at least 9 and three times the determinant and each eigenvalue.
-- Which of the four reasons a refusal gives when it blames the rank.
 - The choices that a request leaves open, such as a rank that's left out, and the other rules at the end of NOTES.md.
 - How matrices, systems and steps print, and that a seed repeats its problem.
 

@@ -3,7 +3,7 @@
 import big { Integer }
 import ./request {
   Contradiction, Request, Solutions, allows_rank, is_consistent, is_high_enough, is_true_reason,
-  meets_hadamard, meets_schur,
+  meets_hadamard, meets_schur, up_to_determinant, up_to_rank,
 }
 import ./spectrum { product_of }
 
@@ -39,6 +39,9 @@ pub fn Plan.of(request: Request, solutions: Solutions? = none) -> Plan fails Con
   Request { rows, columns, max_entry, determinant, eigenvalues, .. } = request
   check_shape(request)
   ranks = allowed_ranks(request, solutions)
+  prove allows_rank(request, solutions, ranks.low) and allows_rank(request, none, ranks.low)
+  prove allows_rank(up_to_determinant(request), none, ranks.low)
+  prove allows_rank(up_to_rank(request), none, ranks.low)
   if eigenvalues is some(values) {
     if determinant is some(asked) and not product_of(values).sub_int(asked).is_zero() {
       fail :eigenvalues_against_determinant
@@ -71,13 +74,22 @@ fn check_shape(request: Request) fails Contradiction {
 }
 
 fn allowed_ranks(request: Request, solutions: Solutions?) -> Ranks fails Contradiction {
+  proved require request.rows >= 1, request.columns >= 1
+  proved require if request.rank is some(asked) { 0 <= asked <= min(request.rows, request.columns) }
+  proved require request.rows == request.columns
+    or (request.determinant is none and request.eigenvalues is none)
+  proved require if request.eigenvalues is some(values) { values.size == request.rows }
+  claim if fails Contradiction(reason) { is_true_reason(reason, request, solutions) }
+
   Request { rows, columns, .. } = request
   var ranks = Ranks { low: request.rank else 0, high: request.rank else min(rows, columns) }
+  prove allows_rank(up_to_rank(request), none, ranks.low)
   if request.determinant is some(determinant) {
     allowed = if determinant == 0 { ranks.between(0, rows - 1) } else { ranks.between(rows, rows) }
     ranks = allowed else fail :determinant_against_rank
   }
 
+  prove allows_rank(up_to_determinant(request), none, ranks.low)
   if request.eigenvalues is some(values) {
     zeros = values.count(value => value == 0)
     if request.determinant is some(determinant) and (determinant == 0) != (zeros > 0) {
@@ -88,6 +100,7 @@ fn allowed_ranks(request: Request, solutions: Solutions?) -> Ranks fails Contrad
     ranks = ranks.between(rows - zeros, rows - min(zeros, 1)) else fail :eigenvalues_against_rank
   }
 
+  prove allows_rank(request, none, ranks.low)
   count = solutions else return ranks
   allowed = match count {
     :exactly_one => ranks.between(columns, columns)

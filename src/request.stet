@@ -90,9 +90,28 @@ pub spec fn is_true_reason(reason: Contradiction, request: Request, solutions: S
     :determinant_beyond_limit =>
       determinant is some(asked) and rows >= 1 and not meets_hadamard(asked, rows, max_entry)
     :eigenvalues_beyond_limit => eigenvalues is some(values) and not meets_schur(values, max_entry)
-    :rank_out_of_range | :determinant_against_rank | :eigenvalues_against_rank
-      | :solutions_against_rank => every rank: Int { not allows_rank(request, solutions, rank) }
+
+    // Each of the rest blames the property that rules out the last rank.
+    :rank_out_of_range => request.rank is not none and not allows_a_rank(up_to_rank(request), none)
+    :determinant_against_rank => allows_a_rank(up_to_rank(request), none)
+      and not allows_a_rank(up_to_determinant(request), none)
+    :eigenvalues_against_rank =>
+      allows_a_rank(up_to_determinant(request), none) and not allows_a_rank(request, none)
+    :solutions_against_rank =>
+      allows_a_rank(request, none) and not allows_a_rank(request, solutions)
   }
+}
+
+pub spec fn up_to_rank(request: Request) -> Request {
+  Request { ..request, determinant: none, eigenvalues: none }
+}
+
+pub spec fn up_to_determinant(request: Request) -> Request {
+  Request { ..request, eigenvalues: none }
+}
+
+spec fn allows_a_rank(request: Request, solutions: Solutions?) -> Bool {
+  any rank: Int { allows_rank(request, solutions, rank) }
 }
 
 // Hadamard's bound: a determinant's square is at most the product of the rows' squared lengths.
