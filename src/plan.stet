@@ -39,9 +39,10 @@ pub fn Plan.of(request: Request, solutions: Solutions? = none) -> Plan fails Con
   Request { rows, columns, max_entry, determinant, eigenvalues, .. } = request
   check_shape(request)
   ranks = allowed_ranks(request, solutions)
+
+  // A rank that fits the whole request fits each part of it, so no part is to blame.
   prove allows_rank(request, solutions, ranks.low) and allows_rank(request, none, ranks.low)
   prove allows_rank(up_to_determinant(request), none, ranks.low)
-  prove allows_rank(up_to_rank(request), none, ranks.low)
   if eigenvalues is some(values) {
     if determinant is some(asked) and not product_of(values).sub_int(asked).is_zero() {
       fail :eigenvalues_against_determinant
@@ -83,6 +84,8 @@ fn allowed_ranks(request: Request, solutions: Solutions?) -> Ranks fails Contrad
 
   Request { rows, columns, .. } = request
   var ranks = Ranks { low: request.rank else 0, high: request.rank else min(rows, columns) }
+
+  // Before each property is applied, some rank is still left. So one that leaves none is to blame.
   prove allows_rank(up_to_rank(request), none, ranks.low)
   if request.determinant is some(determinant) {
     allowed = if determinant == 0 { ranks.between(0, rows - 1) } else { ranks.between(rows, rows) }

@@ -232,6 +232,7 @@ proof fn minors_commute(grid: Grid, row: Int, column: Int) {
   claim grid.minor(last, column).minor(row, last - 1) == rest
   claim grid.minor(row, last).minor(last - 1, column) == rest
 
+  // The rest is the grid without the given row and column, and without its last ones.
   prove every i in 0..last - 1 {
     every j in 0..last - 1 {
       rest.at(i, j) == grid.at(skipping(row, i), skipping(column, j))

@@ -31,6 +31,8 @@ pub proof fn determinant_of_triangle(grid: Grid, diagonal: [Int]) {
     last = grid.height - 1
     determinant_of_triangle(grid.minor(last, last), diagonal[..last])
     expands_along_last_row(grid)
+
+    // The last row is zeros up to the diagonal, so only one term is left.
     prove every column in 0..last { term(grid, last, column) == 0 }
     sum_bounds(range_list(0, last), column => term(grid, last, column), 0, 0)
   }
