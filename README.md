@@ -53,13 +53,16 @@ A `Request` has `rows`, `columns` and `max_entry`, which limits the size of ever
 
 `problem.matrix.undo(problem.steps)` gives the simple form, and `apply` goes the other way. Matrices, systems and steps all print, so `"{step.inverse()}"` for each step in reverse is a worked reduction, though seldom the shortest.
 
-No row is all zeros, has just one nonzero entry, or is a multiple of another, except where the rank or the shape forces that. NOTES.md has the details.
+No row is all zeros, has just one nonzero entry, or is a multiple of another, except where the request forces that, as a rank of 1 does. NOTES.md has the details.
 
 ## Failures
 - **`Contradiction`** means that the request can't be met, and says why. An example is a nonzero determinant with deficient rank.
-- **`NotFound`** means that the search gave up, after `max_attempts` simple forms (an optional last argument, 2,000 by default). Either nothing within the limit is free of giveaways, or the search missed what is, as it can when an eigenvalue is near the limit or past it. A larger `max_entry` is the cure.
+- **`NotFound`** means that the search gave up, after `max_attempts` simple forms (an optional last argument, 2,000 by default). Either nothing within the limit is free of giveaways, or the search missed what is. A larger `max_entry` is the cure. The search is known to miss:
+  - An eigenvalue that's near the limit or past it. At a limit of 9, a system with the eigenvalues 15 and 0 is missed on most seeds.
+  - A determinant that's near the largest that the limit allows, most often in a system.
+  - Many rows of a low rank, such as 100 by 10 at rank 2 with a limit of 9.
 
-A classroom problem usually takes under a millisecond, and a 100 by 100 one from milliseconds to seconds. Giving up is slower, and can take minutes at 30 rows or more, so lower `max_attempts` there. Large matrices come out with many zeros.
+A classroom problem usually takes under a millisecond, and a 100 by 100 one from milliseconds to seconds. Giving up is slower, and can take minutes at 30 rows or more, so lower `max_attempts` there. Large matrices come out with many zeros. No size is refused as too large, so put a ceiling on one that comes from outside.
 
 ## What's proved, checked and tested
 **Proved,** for every call that returns or fails:
@@ -81,13 +84,15 @@ That no matrix could meet such a request is textbook linear algebra, which isn't
 - A system comes with a solution exactly when it has one, and that solution meets every equation.
 - No entry of the problem, or of a vector in its answer, exceeds the limit.
 - Apart from a right side, the simple form is triangular. It has the eigenvalues on its diagonal if you asked for them. If you didn't, the steps are on rows alone, and the form is reduced unless it's invertible.
-- There are no giveaway rows. With more than one row and a rank above 0, the problem isn't its own simple form.
+- There are no giveaway rows but those that the rank or the shape forces, and the rank is below 2 only if the request allows no higher.
+- Above rank 0, a system's right side isn't all zeros.
+- With more than one row and a rank above 0, the problem isn't its own simple form.
 
 The checks read most of this off the simple form, and src/algebra proves that it carries over to the scrambled matrix. The proofs start from these definitions: the determinant is Laplace's expansion, the eigenvalues are the roots of the characteristic polynomial, the rank is the number of columns less the size of a basis of the null space, and solutions may be fractions.
 
 **Only tested:**
-- The search finds ordinary problems, up to 100 by 100, and doesn't panic. On generated requests up to 5 by 5, it has to succeed whenever the limit is at least 9 and three times the determinant and each eigenvalue.
-- The choices that a request leaves open, such as a rank that's left out, and the other rules at the end of NOTES.md.
+- The search finds ordinary problems, up to 100 by 100, and doesn't panic. On generated requests up to 5 by 5, it has to succeed whenever the limit is at least 9 and three times the determinant and each eigenvalue. For limits up to 9, five seeds each find every determinant that a 2 by 2 without zeros can have.
+- The other choices that a request leaves open, such as just which rank is taken when it's left out, and the other rules at the end of NOTES.md.
 - How matrices, systems and steps print, and that a seed repeats its problem.
 
 The tests also compare drawn problems with separate big-integer elimination, which shares nothing with those definitions.

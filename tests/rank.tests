@@ -42,7 +42,7 @@ test "the search gives up rather than return a giveaway" {
   expect draw_matrix(request, seed: 1, max_attempts: 20) fails NotFound { attempts: 20 }
 }
 
-test "a generous limit doesn't bring entries near it" {
+test "the entries of a 3 by 3 of a chosen rank stay far below a huge limit" {
   request = Request { rows: 3, columns: 3, max_entry: 1_000_000_000, rank: each(2, 3) }
   for seed in 0..100 {
     expect draw_matrix(request, seed).matrix.is_within(1_000_000)
