@@ -1,13 +1,8 @@
 # Notes
 
 ## Open questions about the spec
-- **Does the limit cover the simple form?** We take it to cover the problem and the vectors in its answer. The simple form, and the matrices on the way from it, may exceed it. Otherwise a determinant of 11 could never be had with entries up to 9, since a triangular form has to show the 11.
-- **What is a giveaway row?** We take it to be a row of zeros, a row with one nonzero entry, or a multiple of another row. One is allowed only where the rank or the shape forces it: rank 0 forces zeros, one column forces lone entries, and rank 1 forces multiples.
-- **May rows repeat at rank 1?** No row repeats another or its negative if the limit is at least twice the number of rows. Below that they nearly always do, as in a 5 by 5 with entries up to 9, though they needn't until the limit is below the number of rows. A stricter rule would turn some of those problems into NotFound.
-- **Should the eigenvalues 0, 0, 5 give a matrix that can be diagonalized?** That takes rank 1, where the rows are all multiples of each other. We put avoiding giveaways first, so a rank that's left out is 2, and 0 is an eigenvector short. Asking for `rank: 1` gives the other.
-- **What if a request isn't contradictory, but the limit is too tight for it?** No quick test tells all of those apart. The ones that a known bound rules out are refused, and for the rest the search gives up with a different failure. It also gives up on some that could be met, which README.md lists. Finding them all would take a different method.
-- **Should entries stay small when the limit is generous?** We let them go anywhere up to it. A 3 by 3 with the eigenvalues 1, 2, 4 can reach 996 at a limit of 1,000, and a 20 by 20 with eigenvalues can come near a limit of a billion. The alternative is to aim for a smaller limit first.
-- **Should there be a largest size?** There's none, so a size that can't fit in memory ends the program and isn't refused.
+- **When does a system with no solution stop?** We finish the way down, and then look for a row that reads 0 = c. Stopping as soon as one appears would be shorter, and could name a different row.
+- **What if a drawn problem was changed before its eigenvalues are worked?** We refuse it unless its simple form and steps still show that the answer's eigenvalues are the matrix's own, since the polynomial could otherwise be false.
 
 ## Rules that must always hold
 1. The problem has exactly the size, rank, determinant, eigenvalues and number of solutions that I asked for.
@@ -16,13 +11,36 @@
 4. Undoing the recorded steps gives me back the simple form.
 5. A request that contradicts itself is refused before anything is drawn, and one that some matrix meets is never called contradictory.
 6. No row gives the answer away, unless what I asked for forces it.
+7. Each step of a working, done exactly on the matrix before it, gives the matrix shown, and never gains or loses a solution.
+8. A working's conclusion is true of the matrix that I gave, so a drawn problem's working agrees with its answer on rank, determinant, solutions and eigenspaces.
 
 ## Other rules that a user would notice
+### Drawing
+- The limit covers the problem and the vectors in its answer. The simple form, and the matrices on the way from it, may exceed it.
+- A giveaway row is a row of zeros, a row with one nonzero entry, or a multiple of another row. One is allowed only where the rank or the shape forces it: rank 0 forces zeros, one column forces lone entries, and rank 1 forces multiples.
+- At rank 1, no row repeats another or its negative if the limit is at least twice the number of rows. Below that they may, and nearly always do.
+- Avoiding giveaways comes before a matrix that can be diagonalized. The eigenvalues 0, 0, 5 get rank 2, with 0 an eigenvector short, unless `rank: 1` is asked for.
+- A request whose limit is too tight is refused if a known bound rules it out. Otherwise the search gives up with a different failure, as it may on some that could be met.
+- There's no largest size, so one that can't fit in memory ends the program and isn't refused.
 - A rank that's left out is the highest that the request allows. With eigenvalues that aren't all 0 it's the lowest, so that 0 has as many eigenvectors as it can, but it's below 2 only if it has to be.
 - A repeated eigenvalue has a full set of eigenvectors. If it's the only eigenvalue it has just one, since a full set would make the matrix a multiple of the identity. For 0, the rank decides.
 - A square matrix of full rank gets a determinant from -10 to 10, unless a determinant or eigenvalues were asked for.
-- The limit is a ceiling, and entries needn't come near it. It has to be at least 1, even at rank 0.
+- The limit is a ceiling. Entries may go anywhere up to it, however generous it is, and needn't come near it. It has to be at least 1, even at rank 0.
 - Without eigenvalues, the pivots are in the first columns, and the solution has its free unknowns at 0. With eigenvalues they may not be.
 - Above rank 1, no row of a reduced simple form is left in the problem.
 - A column that shows an eigenvalue, by being blank off the diagonal, is avoided but not ruled out.
+
+### Workings
+- A working shows the start, each step with the matrix after it, and a conclusion. It has no fractions, the limit doesn't cover it, and its numbers are exact however large.
+- Down: for each column of coefficients from the left, take the rows below the pivots so far that aren't 0 there. With none, move on. With two or more, divide each, top down, by the greatest common factor of its entries, right side included. Then swap the one whose entry is smallest in size, topmost on a tie, into the pivot's place, and clear the entries below it, top down.
+- Up: for each pivot from the last, divide its row by its greatest common factor, signed to make the pivot positive, and clear the entries above it, top down.
+- To clear an entry, its row becomes a times itself plus b times the pivot's row, in one step, with the least positive a.
+- A step that changes nothing is left out. Steps print as recorded ones do, and also as `R3 -> 4 R3 + 5 R2` and `R2 -> R2 / -4`. Dividing by -1 prints as `R2 -> -R2`.
+- A reduction concludes with the rank, the pivot columns and a basis of the null space. Each free column, left to right, gives the smallest whole vector that's positive there and 0 in the other free columns, so the basis may differ from the answer's.
+- A system concludes with a line for each unknown, in order, such as `x1 = 2 - 2 x2`, `2 x1 = 3 - x2` or `x2 is free`. Zero terms are left out, except as in `x1 = 0`. If the way down leaves a row that reads 0 = c, with c not 0, it stops there and names the topmost. A system with no unknowns is refused.
+- A determinant goes down only. It shows the diagonal's product, the corrections for swaps, divisions and multiplied rows, and then the result. A matrix that isn't square is refused.
+- Eigenvectors are the reduction of a square matrix less the value on its diagonal. If there are none, it says that the value isn't an eigenvalue. A matrix that isn't square is refused.
+- A problem or a system that was drawn with eigenvalues gives its characteristic polynomial, expanded and factored, and then the eigenvectors of each different eigenvalue, least first. One that was drawn without them is refused. The polynomial is det(t I - A), so it always leads with 1.
+
+### Both
 - Rows and columns count from 0 in data, and from 1 in what's printed.
