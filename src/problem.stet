@@ -1,7 +1,9 @@
 // What a caller gets back.
+import big { Integer }
 import ./answer { Answer }
 import ./matrix { Matrix, Vector }
 import ./step { Step }
+import ./terms { Term, sum_of_terms, unknown_name }
 
 pub data Problem {
   matrix: Matrix,
@@ -40,23 +42,12 @@ pub fn System.right_side(self) -> Vector {
 pub System is Shown {
   fn text(self) -> Text {
     unknowns = @augmented.width - 1
-    @augmented.rows.map(row => "{sum_of_terms(row[..unknowns])} = {row[unknowns]}").join("\n")
+    @augmented.rows.map(row => "{left_side(row[..unknowns])} = {row[unknowns]}").join("\n")
   }
 }
 
-fn sum_of_terms(coefficients: [Int]) -> Text {
-  var text = ""
-  for at, coefficient in coefficients {
-    if coefficient == 0 { continue }
-    if not text.is_empty() {
-      text.add(if coefficient < 0 { " - " } else { " + " })
-    } else if coefficient < 0 {
-      text.add("-")
-    }
-
-    magnitude = i128(coefficient).abs()
-    text.add(if magnitude == 1 { "x{at + 1}" } else { "{magnitude} x{at + 1}" })
-  }
-
-  if text.is_empty() { "0" } else { text }
+fn left_side(coefficients: [Int]) -> Text {
+  sum_of_terms(List.filled_by(coefficients.size, at => {
+    Term { coefficient: Integer.from_int(coefficients[at]), name: unknown_name(at) }
+  }))
 }
