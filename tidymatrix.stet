@@ -1,6 +1,7 @@
 // Draws small whole-number matrices and systems of equations, along with their exact answers.
 //
 // Each starts as a simple form whose answer can be read off, and is scrambled by reversible steps.
+// The `work_` functions give a worked solution for any matrix or system, drawn or typed in.
 
 pub module
 
@@ -22,6 +23,11 @@ import ./src/request { allows_rank, is_consistent, is_high_enough, is_true_reaso
 import ./src/scramble { scramble }
 import ./src/simple_form { SimpleForm }
 import ./src/step
+import ./src/working/big_matrix
+import ./src/working/numbers
+import ./src/working/reduction { worked_reduction }
+import ./src/working/row_step
+import ./src/working/working
 
 pub type Request = request.Request
 pub type Contradiction = request.Contradiction
@@ -36,6 +42,13 @@ pub type StepError = matrix.StepError
 pub type Step = step.Step
 pub type Operation = step.Operation
 pub type Multiple = step.Multiple
+
+pub type Working = working.Working
+pub type Stage = working.Stage
+pub type RowStep = row_step.RowStep
+pub type BigMatrix = big_matrix.BigMatrix
+pub type BigVector = numbers.BigVector
+pub type WorkedReduction = reduction.WorkedReduction
 
 // The search gave up. The request has no known contradiction, but its limit leaves little room.
 pub data NotFound { attempts: Size }
@@ -130,6 +143,9 @@ pub fn draw_system(
   plan = Plan.of(wanted, solutions)
   audited_system(search(plan, seed, max_attempts), wanted, solutions, plan)
 }
+
+// Reduces a matrix, and concludes with its rank, its pivot columns and a basis of its null space.
+pub fn work_reduction(given: Matrix) -> WorkedReduction { worked_reduction(BigMatrix.of(given)) }
 
 // A column can show an eigenvalue too. A tight limit may leave no way around that, so the search
 // settles for such a matrix if this many more attempts find no better.

@@ -1,5 +1,5 @@
 // Whole numbers and vectors of any size, since a working's numbers soon outgrow an Int.
-import big { Integer }
+import big { Integer, Nat }
 
 pub type BigVector = List<Integer>
 
@@ -8,4 +8,20 @@ pub fn exact_quotient(number: Integer, divisor: Integer) -> Integer {
   division = number.div_rem_truncated(divisor) else panic("a divisor isn't 0")
   if not division.remainder.is_zero() { panic("a working has no fractions") }
   division.quotient
+}
+
+// The greatest common factor, which is 0 only if every number is.
+pub fn common_factor(numbers: [Integer]) -> Integer {
+  var factor = Nat.zero()
+  for number in numbers {
+    factor = factor.gcd(number.magnitude)
+    if factor.to_u64() == 1 { break }
+  }
+
+  factor.to_integer()
+}
+
+// The least positive number whose product with `entry` is a multiple of `pivot`.
+pub fn least_scale(entry: Integer, pivot: Integer) -> Integer {
+  exact_quotient(pivot.abs(), entry.magnitude.gcd(pivot.magnitude).to_integer())
 }
