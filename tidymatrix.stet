@@ -24,8 +24,10 @@ import ./src/scramble { scramble }
 import ./src/simple_form { SimpleForm }
 import ./src/step
 import ./src/working/big_matrix
+import ./src/working/equations { worked_system }
 import ./src/working/numbers
 import ./src/working/reduction { worked_reduction }
+import ./src/working/refusal
 import ./src/working/row_step
 import ./src/working/working
 
@@ -48,7 +50,12 @@ pub type Stage = working.Stage
 pub type RowStep = row_step.RowStep
 pub type BigMatrix = big_matrix.BigMatrix
 pub type BigVector = numbers.BigVector
+pub type WorkingError = refusal.WorkingError
 pub type WorkedReduction = reduction.WorkedReduction
+pub type WorkedSystem = equations.WorkedSystem
+pub type Outcome = equations.Outcome
+pub type Unknown = equations.Unknown
+pub type Formula = equations.Formula
 
 // The search gave up. The request has no known contradiction, but its limit leaves little room.
 pub data NotFound { attempts: Size }
@@ -146,6 +153,12 @@ pub fn draw_system(
 
 // Reduces a matrix, and concludes with its rank, its pivot columns and a basis of its null space.
 pub fn work_reduction(given: Matrix) -> WorkedReduction { worked_reduction(BigMatrix.of(given)) }
+
+// Solves a system whose right side is the last column, as it is in a drawn System's `augmented`.
+pub fn work_system(augmented: Matrix) -> WorkedSystem fails WorkingError {
+  if augmented.width < 2 { fail :no_unknowns }
+  worked_system(BigMatrix.of(augmented))
+}
 
 // A column can show an eigenvalue too. A tight limit may leave no way around that, so the search
 // settles for such a matrix if this many more attempts find no better.

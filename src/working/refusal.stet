@@ -1,0 +1,11 @@
+// Why there's no working for what was given.
+
+pub type WorkingError = no_unknowns
+
+pub WorkingError is Shown {
+  fn text(self) -> Text {
+    match self {
+      :no_unknowns => "a system needs a column for at least one unknown, before its right side"
+    }
+  }
+}
