@@ -24,6 +24,7 @@ import ./src/scramble { scramble }
 import ./src/simple_form { SimpleForm }
 import ./src/step
 import ./src/working/big_matrix
+import ./src/working/diagonal { worked_determinant }
 import ./src/working/equations { worked_system }
 import ./src/working/numbers
 import ./src/working/reduction { worked_reduction }
@@ -56,6 +57,8 @@ pub type WorkedSystem = equations.WorkedSystem
 pub type Outcome = equations.Outcome
 pub type Unknown = equations.Unknown
 pub type Formula = equations.Formula
+pub type WorkedDeterminant = diagonal.WorkedDeterminant
+pub type Corrections = diagonal.Corrections
 
 // The search gave up. The request has no known contradiction, but its limit leaves little room.
 pub data NotFound { attempts: Size }
@@ -158,6 +161,12 @@ pub fn work_reduction(given: Matrix) -> WorkedReduction { worked_reduction(BigMa
 pub fn work_system(augmented: Matrix) -> WorkedSystem fails WorkingError {
   if augmented.width < 2 { fail :no_unknowns }
   worked_system(BigMatrix.of(augmented))
+}
+
+// Makes a square matrix triangular, and corrects its diagonal's product for the steps.
+pub fn work_determinant(given: Matrix) -> WorkedDeterminant fails WorkingError {
+  if given.rows.size != given.width { fail :not_square }
+  worked_determinant(BigMatrix.of(given))
 }
 
 // A column can show an eigenvalue too. A tight limit may leave no way around that, so the search

@@ -25,3 +25,10 @@ pub fn common_factor(numbers: [Integer]) -> Integer {
 pub fn least_scale(entry: Integer, pivot: Integer) -> Integer {
   exact_quotient(pivot.abs(), entry.magnitude.gcd(pivot.magnitude).to_integer())
 }
+
+pub fn big_product(numbers: [Integer]) -> Integer {
+  var total = Integer.from_int(1)
+  for number in numbers { total = total.mul(number) }
+
+  total
+}

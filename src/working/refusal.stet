@@ -1,11 +1,12 @@
 // Why there's no working for what was given.
 
-pub type WorkingError = no_unknowns
+pub type WorkingError = no_unknowns | not_square
 
 pub WorkingError is Shown {
   fn text(self) -> Text {
     match self {
       :no_unknowns => "a system needs a column for at least one unknown, before its right side"
+      :not_square => "only a square matrix has a determinant or eigenvectors"
     }
   }
 }
