@@ -25,6 +25,7 @@ import ./src/simple_form { SimpleForm }
 import ./src/step
 import ./src/working/big_matrix
 import ./src/working/diagonal { worked_determinant }
+import ./src/working/eigenvectors { worked_eigenvectors }
 import ./src/working/equations { worked_system }
 import ./src/working/numbers
 import ./src/working/reduction { worked_reduction }
@@ -59,6 +60,7 @@ pub type Unknown = equations.Unknown
 pub type Formula = equations.Formula
 pub type WorkedDeterminant = diagonal.WorkedDeterminant
 pub type Corrections = diagonal.Corrections
+pub type WorkedEigenvectors = eigenvectors.WorkedEigenvectors
 
 // The search gave up. The request has no known contradiction, but its limit leaves little room.
 pub data NotFound { attempts: Size }
@@ -167,6 +169,12 @@ pub fn work_system(augmented: Matrix) -> WorkedSystem fails WorkingError {
 pub fn work_determinant(given: Matrix) -> WorkedDeterminant fails WorkingError {
   if given.rows.size != given.width { fail :not_square }
   worked_determinant(BigMatrix.of(given))
+}
+
+// Reduces a square matrix less the value on its diagonal. The value needn't be an eigenvalue.
+pub fn work_eigenvectors(given: Matrix, value: Int) -> WorkedEigenvectors fails WorkingError {
+  if given.rows.size != given.width { fail :not_square }
+  worked_eigenvectors(given, value)
 }
 
 // A column can show an eigenvalue too. A tight limit may leave no way around that, so the search

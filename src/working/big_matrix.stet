@@ -16,6 +16,15 @@ pub fn BigMatrix.of(matrix: Matrix) -> BigMatrix {
   BigMatrix { rows, width: matrix.width }
 }
 
+// The matrix less a value on its diagonal, which may not fit in an Int.
+internal fn BigMatrix.shifted(matrix: Matrix, value: Int) -> BigMatrix {
+  rows = List.filled_by(matrix.rows.size, row => Frozen.of(List.filled_by(matrix.width, column => {
+    Integer.from_int(matrix.rows[row][column]).sub_int(if row == column { value } else { 0 })
+  })))
+
+  BigMatrix { rows, width: matrix.width }
+}
+
 // Panics if the step is a division that leaves a remainder.
 internal fn BigMatrix.after(self, step: RowStep) -> BigMatrix {
   require step.is_valid(@rows.size)
