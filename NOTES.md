@@ -2,7 +2,7 @@
 
 ## Open questions about the spec
 - **When does a system with no solution stop?** We finish the way down, and then look for a row that reads 0 = c. Stopping as soon as one appears would be shorter, and could name a different row.
-- **What if a drawn problem was changed before its eigenvalues are worked?** We refuse it unless its simple form and steps still show that the answer's eigenvalues are the matrix's own, since the polynomial could otherwise be false.
+- **What if a drawn problem was changed before its eigenvalues are worked?** We refuse it unless its simple form and steps still show the matrix's eigenvalues, since the polynomial could otherwise be false.
 
 ## Rules that must always hold
 1. The problem has exactly the size, rank, determinant, eigenvalues and number of solutions that I asked for.

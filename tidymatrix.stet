@@ -24,10 +24,12 @@ import ./src/scramble { scramble }
 import ./src/simple_form { SimpleForm }
 import ./src/step
 import ./src/working/big_matrix
+import ./src/working/characteristic { drawn_eigenvalues, worked_eigenvalues }
 import ./src/working/diagonal { worked_determinant }
 import ./src/working/eigenvectors { worked_eigenvectors }
 import ./src/working/equations { worked_system }
 import ./src/working/numbers
+import ./src/working/polynomial
 import ./src/working/reduction { worked_reduction }
 import ./src/working/refusal
 import ./src/working/row_step
@@ -61,6 +63,8 @@ pub type Formula = equations.Formula
 pub type WorkedDeterminant = diagonal.WorkedDeterminant
 pub type Corrections = diagonal.Corrections
 pub type WorkedEigenvectors = eigenvectors.WorkedEigenvectors
+pub type WorkedEigenvalues = characteristic.WorkedEigenvalues
+pub type Polynomial = polynomial.Polynomial
 
 // The search gave up. The request has no known contradiction, but its limit leaves little room.
 pub data NotFound { attempts: Size }
@@ -175,6 +179,21 @@ pub fn work_determinant(given: Matrix) -> WorkedDeterminant fails WorkingError {
 pub fn work_eigenvectors(given: Matrix, value: Int) -> WorkedEigenvectors fails WorkingError {
   if given.rows.size != given.width { fail :not_square }
   worked_eigenvectors(given, value)
+}
+
+// Gives the characteristic polynomial of a problem that was drawn with eigenvalues, and then works
+// out the eigenvectors for each.
+pub fn work_eigenvalues(drawn: Problem) -> WorkedEigenvalues fails WorkingError {
+  values = drawn_eigenvalues(drawn.matrix, drawn.answer, drawn.simple_form, drawn.steps)
+  if drawn.matrix.width != values.size { fail :not_square }
+  worked_eigenvalues(drawn.matrix, values)
+}
+
+// Does the same for the coefficients of a system that was drawn with eigenvalues.
+pub fn work_system_eigenvalues(drawn: System) -> WorkedEigenvalues fails WorkingError {
+  values = drawn_eigenvalues(drawn.augmented, drawn.answer, drawn.simple_form, drawn.steps)
+  if drawn.augmented.width != values.size + 1 { fail :not_square }
+  worked_eigenvalues(drawn.coefficients(), values)
 }
 
 // A column can show an eigenvalue too. A tight limit may leave no way around that, so the search

@@ -22,6 +22,16 @@ pub fn has_simple_start(form: Matrix, steps: [Step], wanted: Request, rank: Int)
     and stay_on_rows(steps, rows)
 }
 
+// Returns the matrix's eigenvalues, if the steps keep them and lead to it from a triangular form.
+// A system's right side is left out.
+pub fn eigenvalues_shown(form: Matrix, steps: [Step], matrix: Matrix) -> List<Int>? {
+  size = form.rows.size
+  if size > form.width or not is_zero_below_diagonal(form, size) { return none }
+  if not come_in_pairs(steps, size) { return none }
+  reached = form.apply(steps) catch _ { return none }
+  if reached == matrix { diagonal_of(form) } else { none }
+}
+
 pub fn diagonal_of(form: Matrix) -> List<Int> {
   require form.rows.size <= form.width
   claim result == diagonal(form)
