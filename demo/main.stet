@@ -1,5 +1,7 @@
 // Prints a worksheet of three problems, and then its answer key. Each seed gives a different one.
-import tidymatrix { Request, draw_matrix, draw_system }
+import tidymatrix {
+  Request, draw_matrix, draw_system, work_determinant, work_eigenvalues, work_system,
+}
 
 fn main() -> u8 {
   seed = match Env.args() {
@@ -23,21 +25,16 @@ fn worksheet(seed: Int) -> Text {
   second = draw_matrix(Request { ..square, eigenvalues: [-1, 2, 3] }, seed)
   third = draw_system(Request { ..square, max_entry: 20, rank: 2 }, :infinitely_many, seed)
 
-  determinant = first.answer.determinant else panic("the matrix is square")
-  solution = third.solution else panic("the system has solutions")
-  var lines: List<Text> = [
+  lines: List<Text> = [
     "Worksheet {seed}",
-    "\n1. Find the determinant.\n{first.matrix}",
-    "\n2. Find the eigenvalues and eigenvectors.\n{second.matrix}",
-    "\n3. Find all the solutions.\n{third}",
-    "\nAnswers",
-    "1. {determinant}",
-    "2. "
-      + second.answer.eigenspaces.map(space => "{space.value} with {space.vectors[0]}").join(", "),
-    "3. {solution} + t {third.answer.null_space[0]}, by these steps:",
+    "1. Find the determinant.\n{first.matrix}",
+    "2. Find the eigenvalues and eigenvectors.\n{second.matrix}",
+    "3. Find all the solutions.\n{third}",
+    "Answers",
+    "1. The determinant\n{work_determinant(first.matrix)}",
+    "2. The eigenvalues and eigenvectors\n{work_eigenvalues(second)}",
+    "3. The solutions\n{work_system(third.augmented)}",
   ]
 
-  for step in reverse third.steps { lines.push("   {step.inverse()}") }
-  lines.push("which lead to\n{third.simple_form}")
-  lines.join("\n")
+  lines.join("\n\n")
 }
