@@ -3,8 +3,12 @@ import big { Integer, Nat }
 
 pub type BigVector = List<Integer>
 
+pub spec fn values_of(numbers: [Integer]) -> [Int] { numbers.map(number => number.value()) }
+
 // Divides by a number that's known to go in evenly.
 pub fn exact_quotient(number: Integer, divisor: Integer) -> Integer {
+  claim divisor.value() != 0 and result.value() * divisor.value() == number.value()
+
   division = number.div_rem_truncated(divisor) else panic("a divisor isn't 0")
   if not division.remainder.is_zero() { panic("a working has no fractions") }
   division.quotient

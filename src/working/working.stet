@@ -1,4 +1,6 @@
 // A matrix, and the steps that were taken on it.
+import ../algebra/grid { Grid }
+import ../algebra/row_steps { have_same_solutions, is_row_step, step_keeps_solutions }
 import ./big_matrix { BigMatrix }
 import ./row_step { RowStep }
 
@@ -6,6 +8,18 @@ import ./row_step { RowStep }
 pub data Stage { step: RowStep, matrix: BigMatrix }
 
 pub type Working { pub readonly start: BigMatrix, pub readonly stages: List<Stage> }
+  // Each step, done exactly on the matrix before it, gives the matrix that's shown.
+  claim every at, stage in @stages {
+    is_row_step(reached(@start, @stages, at), stage.step, stage.matrix.grid())
+  }
+
+  // No step gains or loses a solution.
+  claim every stage in @stages { have_same_solutions(@start.grid(), stage.matrix.grid()) }
+
+// The matrix after that many steps.
+pub spec fn reached(start: BigMatrix, stages: [Stage], count: Int) -> Grid {
+  if 0 < count <= stages.size { stages[count - 1].matrix.grid() } else { start.grid() }
+}
 
 pub Working is Equal
 
@@ -17,7 +31,10 @@ pub fn Working.end(self) -> read BigMatrix {
 }
 
 internal fn Working.take_step(edit self, take step: RowStep) {
+  claim @start == old @start
+
   matrix = @end().after(step)
+  proof step_keeps_solutions(@end().grid(), step, matrix.grid())
   @stages.push(Stage { step, matrix })
 }
 

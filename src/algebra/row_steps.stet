@@ -1,0 +1,127 @@
+// What a working's steps do to a grid, and to its null space.
+import ../meaning { swapped }
+import ../working/row_step { RowStep }
+import ./grid { Grid }
+import ./sums { sum_is_linear }
+import ./vectors { Numbers, is_null, item, row_times }
+
+// The step can be undone, and doing it exactly on the first grid gives the second.
+pub spec fn is_row_step(before: Grid, step: RowStep, after: Grid) -> Bool {
+  opaque
+  is_reversible(step, before.height)
+    and after.has_shape_of(before)
+    and every row in 0..before.height {
+      every column in 0..before.width { shows_entry(before, step, after, row, column) }
+    }
+}
+
+pub spec fn is_reversible(step: RowStep, height: Int) -> Bool {
+  match step {
+    :swap(first, second) => first < height and second < height and first != second
+    :divide(target, divisor) => target < height and divisor.value() != 0
+    :combine(target, scale, source, _) =>
+      target < height and source < height and target != source and scale.value() != 0
+  }
+}
+
+pub spec fn shows_entry(before: Grid, step: RowStep, after: Grid, row: Int, column: Int) -> Bool {
+  (was, shown) = (before.at(row, column), after.at(row, column))
+  match step {
+    :swap(first, second) => shown == before.at(swapped(row, first, second), column)
+    :divide(target, divisor) if row == target => shown * divisor.value() == was
+    :combine(target, scale, source, times) if row == target =>
+      shown == scale.value() * was + times.value() * before.at(source, column)
+    else => shown == was
+  }
+}
+
+// This covers a system's solutions too, fractions included: x / d solves it exactly when x, with -d
+// after it, is a null vector of the augmented matrix.
+pub spec fn have_same_solutions(first: Grid, second: Grid) -> Bool {
+  first.has_shape_of(second)
+    and every x: Numbers { is_null(first, x.items) == is_null(second, x.items) }
+}
+
+pub proof fn step_keeps_solutions(before: Grid, step: RowStep, after: Grid) {
+  require is_row_step(before, step, after)
+  claim have_same_solutions(before, after)
+
+  unfold is_row_step(before, step, after)
+  prove every x: Numbers { is_null(before, x.items) == is_null(after, x.items) } by {
+    step_keeps_null(before, step, after, x.items)
+  }
+}
+
+proof fn step_keeps_null(before: Grid, step: RowStep, after: Grid, x: [Int]) {
+  require is_row_step(before, step, after)
+  claim is_null(before, x) == is_null(after, x)
+
+  unfold is_row_step(before, step, after)
+  match step {
+    :swap(first, second) => {
+      prove every row in 0..before.height {
+        row_times(after, row, x) == row_times(before, swapped(row, first, second), x)
+      } by {
+        product_of_mixed_row(after, row, before, 1, swapped(row, first, second), 0, row, x)
+      }
+
+      prove every row in 0..before.height {
+        row_times(before, row, x) == row_times(after, swapped(row, first, second), x)
+      }
+    }
+    :divide(target, divisor) => {
+      other_rows_keep_products(before, after, target, x)
+      product_of_mixed_row(before, target, after, divisor.value(), target, 0, target, x)
+      prove (row_times(before, target, x) == 0) == (row_times(after, target, x) == 0)
+    }
+    :combine(target, scale, source, times) => {
+      other_rows_keep_products(before, after, target, x)
+      product_of_mixed_row(after, target, before, scale.value(), target, times.value(), source, x)
+      prove row_times(after, source, x) == row_times(before, source, x)
+      prove if row_times(before, source, x) == 0 {
+        (row_times(before, target, x) == 0) == (row_times(after, target, x) == 0)
+      }
+    }
+  }
+}
+
+proof fn other_rows_keep_products(before: Grid, after: Grid, target: Int, x: [Int]) {
+  require after.has_shape_of(before)
+  require every row in 0..before.height {
+    every j in 0..before.width { row == target or after.at(row, j) == before.at(row, j) }
+  }
+
+  claim every row in 0..before.height {
+    if row != target { row_times(after, row, x) == row_times(before, row, x) }
+  } by {
+    product_of_mixed_row(after, row, before, 1, row, 0, row, x)
+  }
+}
+
+// One grid's row is a mix of two rows of another.
+proof fn product_of_mixed_row(
+  grid: Grid,
+  row: Int,
+  known: Grid,
+  a: Int,
+  first: Int,
+  b: Int,
+  second: Int,
+  x: [Int],
+) {
+  require grid.has_shape_of(known)
+  require every j in 0..grid.width {
+    grid.at(row, j) == a * known.at(first, j) + b * known.at(second, j)
+  }
+
+  claim row_times(grid, row, x) == a * row_times(known, first, x) + b * row_times(known, second, x)
+
+  sum_is_linear(
+    grid.width,
+    a,
+    j => known.at(first, j) * item(x, j),
+    b,
+    j => known.at(second, j) * item(x, j),
+    j => grid.at(row, j) * item(x, j),
+  )
+}
