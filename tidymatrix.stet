@@ -7,6 +7,7 @@ pub module
 
 import random
 import ./src/algebra/solutions { has_solutions }
+import ./src/algebra/steps { left_part }
 import ./src/answer
 import ./src/audit { audited_problem, audited_system }
 import ./src/dice { Dice }
@@ -33,6 +34,7 @@ import ./src/working/polynomial
 import ./src/working/reduction { worked_reduction }
 import ./src/working/refusal
 import ./src/working/row_step
+import ./src/working/truth { is_true_reduction }
 import ./src/working/working
 
 pub type Request = request.Request
@@ -161,7 +163,11 @@ pub fn draw_system(
 }
 
 // Reduces a matrix, and concludes with its rank, its pivot columns and a basis of its null space.
-pub fn work_reduction(given: Matrix) -> WorkedReduction { worked_reduction(BigMatrix.of(given)) }
+pub fn work_reduction(given: Matrix) -> WorkedReduction {
+  claim is_true_reduction(result, left_part(given, given.width))
+
+  worked_reduction(BigMatrix.of(given))
+}
 
 // Solves a system whose right side is the last column, as it is in a drawn System's `augmented`.
 pub fn work_system(augmented: Matrix) -> WorkedSystem fails WorkingError {

@@ -5,6 +5,8 @@ import ./working { Working }
 
 // Makes zeros below each pivot in the first `columns` columns. Returns each pivot's column.
 pub fn go_down(edit working: Working, columns: Size) -> List<Size> {
+  claim working.start == old working.start
+
   var pivots = List<Size>()
   height = working.start.rows.size
   for column in 0..columns {
@@ -28,6 +30,8 @@ pub fn go_down(edit working: Working, columns: Size) -> List<Size> {
 
 // Makes each pivot positive and as small as it can be, with zeros above it.
 pub fn go_up(edit working: Working, pivots: [Size]) {
+  claim working.start == old working.start
+
   for place, column in reverse pivots {
     sign = working.end().rows[place][column].sign()
     divide(edit working, place, factor_of(working, place).mul_int(sign))

@@ -1,8 +1,10 @@
 // Works out a matrix's rank and null space.
 import big { Integer }
 import ./big_matrix { BigMatrix }
+import ./echelon { null_space_carries_back, shows_null_space }
 import ./method { go_down, go_up }
 import ./numbers { BigVector, exact_quotient, least_scale }
+import ./truth { is_true_reduction, vectors_of }
 import ./working { Working }
 
 pub data WorkedReduction {
@@ -15,13 +17,20 @@ pub data WorkedReduction {
 }
 
 pub fn worked_reduction(take start: BigMatrix) -> WorkedReduction {
+  claim is_true_reduction(result, (old start).grid())
+
   var working = Working.new(start)
   pivots = go_down(edit working, working.start.width)
   go_up(edit working, pivots)
 
   end = working.end()
-  free = List.filled_by(end.width, column => column).filter(column => not pivots.has(column))
+  free = List.filled_by(end.width, column => Int(column)).filter(column => not pivots.has(column))
   null_space = free.map(column => null_vector(end, pivots, column))
+  if not shows_null_space(end, pivots, free, null_space) {
+    panic("the way down and up leaves a matrix that shows its null space")
+  }
+
+  proof null_space_carries_back(working.start.grid(), end.grid(), pivots, vectors_of(null_space))
   WorkedReduction { working, rank: pivots.size, pivot_columns: pivots, null_space }
 }
 

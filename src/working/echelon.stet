@@ -1,0 +1,136 @@
+// Checks the matrix that an elimination ended at, and the null vectors that were read from it. So
+// the method needs no proof of its own.
+import big { Integer }
+import ../algebra/grid { Grid }
+import ../algebra/row_steps { have_same_solutions }
+import ../algebra/staircase { staircase_is_basis }
+import ../algebra/vectors {
+  Numbers, has_pivot, is_null, is_null_basis, item, leads_at, pivot_forces_zero, row_times,
+}
+import ./big_matrix { BigMatrix }
+import ./numbers { BigVector, values_of }
+import ./truth { are_pivot_columns, ends_at, is_mix_of_earlier, vectors_of }
+
+// The column of a row's first nonzero entry.
+pub fn lead_of(matrix: BigMatrix, row: Size) -> Size? {
+  require row < matrix.rows.size
+  claim if result is some(column) {
+    column < matrix.width and leads_at(matrix.grid(), row, column)
+  }
+
+  claim if result is none {
+    every column in 0..matrix.width { matrix.grid().at(row, column) == 0 }
+  }
+
+  matrix.rows[row].value.find_where(entry => not entry.is_zero())
+}
+
+pub fn shows_null_space(end: BigMatrix, pivots: [Size], free: [Int], basis: [BigVector]) -> Bool {
+  claim if result {
+    is_null_basis(end.grid(), vectors_of(basis))
+      and pivots.size + basis.size == end.width
+      and are_pivot_columns(pivots, end.grid())
+  }
+
+  if not splits_columns(end, pivots, free) or basis.size != free.size { return false }
+  if not basis.size.all_below(own => is_vector_for(end, basis[own], own, free)) { return false }
+
+  proof staircase_is_basis(end.grid(), [], vectors_of(basis), free)
+  prove every pivot in pivots { not is_mix_of_earlier(end.grid(), pivot) } by {
+    pivot_is_no_mix(end.grid(), pivot)
+  }
+
+  prove every own in 0..free.size { is_mix_of_earlier(end.grid(), free[own]) } by {
+    null_vector_shows_mix(end.grid(), Numbers { items: values_of(basis[own]) }, free[own])
+  }
+
+  true
+}
+
+// The first rows lead in the pivot columns, from the left, and every other column is free.
+fn splits_columns(end: BigMatrix, pivots: [Size], free: [Int]) -> Bool {
+  claim if result {
+    pivots.size + free.size == end.width
+      and (every pivot in pivots { pivot < end.width and has_pivot(end.grid(), pivot) })
+      and (every at in 1..pivots.size { pivots[at - 1] < pivots[at] })
+      and (every column in free { 0 <= column < end.width })
+      and every column in 0..end.width {
+        free.has(column) or any pivot in pivots { pivot == column }
+      }
+  }
+
+  pivots.size <= end.rows.size
+    and pivots.size + free.size == end.width
+    and pivots.size.all_below(row => lead_of(end, row) == pivots[row])
+    and pivots.size.all_below(row => row == 0 or pivots[row - 1] < pivots[row])
+    and free.all(column => 0 <= column < end.width)
+    and end.width.all_below(column => free.has(column) or pivots.has(Size(column)))
+}
+
+// It's a null vector that ends in its own free column, and is 0 in the others.
+fn is_vector_for(end: BigMatrix, vector: [Integer], own: Size, free: [Int]) -> Bool {
+  require own < free.size
+  spec x = values_of(vector)
+  claim if result {
+    is_null(end.grid(), x)
+      and ends_at(x, free[own])
+      and every at in 0..free.size { (item(x, free[at]) != 0) == (at == own) }
+  }
+
+  vector.size == end.width
+    and vector.find_last_where(entry => not entry.is_zero()) == free[own]
+    and free.size.all_below(
+      at => 0 <= free[at] < vector.size and vector[free[at]].is_zero() == (at != own)
+    )
+    and end.rows.size.all_below(row => row_product(end, row, vector).is_zero())
+}
+
+fn row_product(matrix: BigMatrix, row: Size, vector: [Integer]) -> Integer {
+  require row < matrix.rows.size, vector.size == matrix.width
+  claim result.value() == row_times(matrix.grid(), row, values_of(vector))
+
+  var sum = Integer.from_int(0)
+  for at, entry in vector {
+    invariant sum.value()
+      == range_list(0, at).sum(j => matrix.grid().at(row, j) * item(values_of(vector), j))
+
+    if not entry.is_zero() { sum = sum.add(matrix.rows[row][at].mul(entry)) }
+  }
+
+  sum
+}
+
+proof fn pivot_is_no_mix(grid: Grid, column: Int) {
+  require 0 <= column < grid.width, has_pivot(grid, column)
+  claim not is_mix_of_earlier(grid, column)
+
+  prove every x: Numbers { not (is_null(grid, x.items) and ends_at(x.items, column)) } by {
+    if is_null(grid, x.items) and ends_at(x.items, column) {
+      pivot_forces_zero(grid, x.items, column)
+    }
+  }
+}
+
+proof fn null_vector_shows_mix(grid: Grid, x: Numbers, column: Int) {
+  require is_null(grid, x.items), ends_at(x.items, column)
+  claim is_mix_of_earlier(grid, column)
+}
+
+// What was read from the last matrix is true of the first.
+pub proof fn null_space_carries_back(start: Grid, end: Grid, pivots: [Size], basis: [List<Int>]) {
+  require have_same_solutions(start, end), is_null_basis(end, basis), are_pivot_columns(pivots, end)
+  claim is_null_basis(start, basis) and are_pivot_columns(pivots, start)
+
+  unfold is_null_basis(end, basis)
+  prove every vector in basis { is_null(start, vector) } by {
+    x = Numbers { items: vector }
+    prove is_null(start, x.items) == is_null(end, x.items)
+  }
+
+  prove every column in 0..start.width {
+    is_mix_of_earlier(start, column) == is_mix_of_earlier(end, column)
+  } by {
+    unfold is_mix_of_earlier(start, column)
+    unfold is_mix_of_earlier(end, column)
+  }
+}
