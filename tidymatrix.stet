@@ -34,7 +34,7 @@ import ./src/working/polynomial
 import ./src/working/reduction { worked_reduction }
 import ./src/working/refusal
 import ./src/working/row_step
-import ./src/working/truth { is_true_reduction }
+import ./src/working/truth { is_true_reduction, is_true_system }
 import ./src/working/working
 
 pub type Request = request.Request
@@ -171,8 +171,11 @@ pub fn work_reduction(given: Matrix) -> WorkedReduction {
 
 // Solves a system whose right side is the last column, as it is in a drawn System's `augmented`.
 pub fn work_system(augmented: Matrix) -> WorkedSystem fails WorkingError {
+  claim fails == (augmented.width <= 1)
+  claim if succeeds { is_true_system(result, augmented) }
+
   if augmented.width < 2 { fail :no_unknowns }
-  worked_system(BigMatrix.of(augmented))
+  worked_system(augmented)
 }
 
 // Makes a square matrix triangular, and corrects its diagonal's product for the steps.

@@ -26,7 +26,7 @@ pub spec fn has_solutions(augmented: Matrix, count: Solutions) -> Bool {
   }
 }
 
-spec fn satisfies(augmented: Matrix, x: Fractions) -> Bool {
+pub spec fn satisfies(augmented: Matrix, x: Fractions) -> Bool {
   unknowns = augmented.width - 1
   x.denominator != 0 and x.numerators.size == unknowns and every row in 0..augmented.rows.size {
     row_times(left_part(augmented, unknowns), row, x.numerators)
@@ -62,22 +62,24 @@ pub proof fn false_equation_leaves_none(form: Matrix, steps: [Step], augmented: 
   }
 }
 
-proof fn solution_extends_to_null(augmented: Matrix, x: Fractions) {
-  require satisfies(augmented, x)
+pub proof fn solution_extends_to_null(augmented: Matrix, x: Fractions) {
+  require x.denominator != 0, x.numerators.size == augmented.width - 1
 
   spec extended = x.numerators + [-x.denominator]
-  claim is_null(left_part(augmented, augmented.width), extended)
+  claim satisfies(augmented, x) == is_null(left_part(augmented, augmented.width), extended)
 
   unknowns = augmented.width - 1
   whole = left_part(augmented, augmented.width)
   left = left_part(augmented, unknowns)
-  prove every row in 0..whole.height { row_times(whole, row, extended) == 0 } by {
+  prove every row in 0..whole.height {
+    row_times(whole, row, extended)
+      == row_times(left, row, x.numerators) - x.denominator * whole.at(row, unknowns)
+  } by {
     sum_same(
       range_list(0, unknowns),
       j => whole.at(row, j) * item(extended, j),
       j => left.at(row, j) * item(x.numerators, j),
     )
-    prove row_times(left, row, x.numerators) == x.denominator * whole.at(row, unknowns)
     unfold row_times(whole, row, extended)
     unfold row_times(left, row, x.numerators)
   }

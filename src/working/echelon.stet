@@ -100,6 +100,32 @@ fn row_product(matrix: BigMatrix, row: Size, vector: [Integer]) -> Integer {
   sum
 }
 
+// Each pivot is positive and alone in its unknown's column, and the rows without one are zeros.
+pub spec fn is_solved_form(grid: Grid, pivots: [Size]) -> Bool {
+  grid.width >= 1
+    and pivots.size <= grid.height
+    and (every row, pivot in pivots {
+      pivot < grid.width - 1
+        and grid.at(row, pivot) > 0
+        and every other in 0..pivots.size { other == row or grid.at(other, pivot) == 0 }
+    })
+    and every row in pivots.size..grid.height {
+      every column in 0..grid.width { grid.at(row, column) == 0 }
+    }
+}
+
+pub fn is_solved(end: BigMatrix, pivots: [Size]) -> Bool {
+  claim if result { is_solved_form(end.grid(), pivots) }
+
+  end.width >= 1
+    and pivots.size <= end.rows.size
+    and pivots.all(pivot => pivot < end.width - 1)
+    and pivots.size.all_below(own => pivots.size.all_below(row => {
+      end.rows[row][pivots[own]].compare(Integer.from_int(0)) == Int(row == own)
+    }))
+    and end.rows.size.all_below(row => row < pivots.size or lead_of(end, row) is none)
+}
+
 proof fn pivot_is_no_mix(grid: Grid, column: Int) {
   require 0 <= column < grid.width, has_pivot(grid, column)
   claim not is_mix_of_earlier(grid, column)

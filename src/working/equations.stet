@@ -1,9 +1,16 @@
 // Solves a system of equations.
 import big { Integer }
+import ../algebra/formulas {
+  false_row_leaves_none, formulas_give_solutions, restate_rows, restates,
+}
+import ../algebra/vectors { leads_at }
+import ../matrix { Matrix }
 import ../terms { Term, sum_of_terms, unknown_name }
 import ./big_matrix { BigMatrix }
+import ./echelon { is_solved, is_solved_form, lead_of }
 import ./method { go_down, go_up }
 import ./numbers { BigVector }
+import ./truth { are_explicit, is_topmost_false_row, is_true_system }
 import ./working { Working }
 
 pub data WorkedSystem { working: Working, outcome: Outcome }
@@ -20,36 +27,60 @@ pub type Unknown = free | fixed(Formula)
 // positive, and only a free unknown has a coefficient that isn't 0.
 pub data Formula { scale: Integer, constant: Integer, coefficients: BigVector }
 
-pub fn worked_system(take augmented: BigMatrix) -> WorkedSystem {
+pub fn worked_system(augmented: Matrix) -> WorkedSystem {
   require augmented.width >= 1
+  claim is_true_system(result, augmented)
 
   count = augmented.width - 1
-  var working = Working.new(augmented)
+  var working = Working.new(BigMatrix.of(augmented))
   pivots = go_down(edit working, count)
-  if false_row(working.end(), count) is some(row) {
+  if false_row(working.end()) is some(row) {
+    proof false_row_leaves_none(augmented, working.end().grid())
     outcome = Outcome.no_solution(row, working.end().rows[row][count])
     return WorkedSystem { working, outcome }
   }
 
   go_up(edit working, pivots)
-  outcome = Outcome.solved(unknowns_of(working.end(), pivots, count))
-  WorkedSystem { working, outcome }
+  if not is_solved(working.end(), pivots) { panic("the way down and up solves a system") }
+  unknowns = unknowns_of(working.end(), pivots)
+  proof formulas_give_solutions(augmented, working.end().grid(), pivots, unknowns)
+  WorkedSystem { working, outcome: :solved(unknowns) }
 }
 
 // The topmost row that reads 0 = c, where c isn't 0.
-fn false_row(matrix: BigMatrix, count: Size) -> Size? {
-  matrix.rows.find_where(row => row.value.find_where(entry => not entry.is_zero()) == count)
+fn false_row(matrix: BigMatrix) -> Size? {
+  require matrix.width >= 1
+  claim if result is some(row) {
+    row < matrix.rows.size
+      and is_topmost_false_row(matrix.grid(), row, matrix.rows[row][matrix.width - 1].value())
+  }
+
+  for row in 0..matrix.rows.size {
+    invariant every above in 0..row { not leads_at(matrix.grid(), above, matrix.width - 1) }
+
+    if lead_of(matrix, row) == matrix.width - 1 { return row }
+  }
+
+  none
 }
 
-fn unknowns_of(reduced: BigMatrix, pivots: [Size], count: Size) -> List<Unknown> {
-  List.filled_by(count, column => match pivots.find(column) {
-    some(row) => :fixed(solved_for(column, reduced.rows[row].value, count))
+fn unknowns_of(reduced: BigMatrix, pivots: [Size]) -> List<Unknown> {
+  proved require is_solved_form(reduced.grid(), pivots)
+  claim restate_rows(result, pivots, reduced.grid()) and are_explicit(result)
+
+  List.filled_by(reduced.width - 1, column => match pivots.find(column) {
+    some(row) => :fixed(solved_for(column, reduced, row))
     none => :free
   })
 }
 
-// Moves an equation's other unknowns to its right side.
-fn solved_for(column: Size, equation: [Integer], count: Size) -> Formula {
+// Moves a row's other unknowns to its right side.
+fn solved_for(column: Size, matrix: BigMatrix, row: Size) -> Formula {
+  require column < matrix.width - 1, row < matrix.rows.size
+  claim restates(result, column, matrix.grid(), row)
+
+  equation = matrix.rows[row]
+  count = matrix.width - 1
   coefficients = List.filled_by(count, at => {
     if at == column { Integer.from_int(0) } else { equation[at].neg() }
   })

@@ -1,8 +1,13 @@
 // What it means for a conclusion to be true of a matrix. Only claims use these definitions.
 import ../algebra/grid { Grid }
-import ../algebra/vectors { Numbers, is_null, is_null_basis }
+import ../algebra/solutions { has_solutions, satisfies }
+import ../algebra/steps { left_part }
+import ../algebra/vectors { Fractions, Numbers, is_null, is_null_basis, item, leads_at }
+import ../matrix { Matrix }
+import ./equations { Formula, Unknown, WorkedSystem }
 import ./numbers { BigVector, values_of }
 import ./reduction { WorkedReduction }
+import ./working { Working, reached }
 
 pub spec fn is_true_reduction(worked: WorkedReduction, grid: Grid) -> Bool {
   worked.working.start.grid() == grid
@@ -33,4 +38,56 @@ pub spec fn is_mix_of_earlier(grid: Grid, column: Int) -> Bool {
 // The vector's last nonzero entry is in this column.
 pub spec fn ends_at(x: [Int], column: Int) -> Bool {
   0 <= column < x.size and x[column] != 0 and every later in column + 1..x.size { x[later] == 0 }
+}
+
+pub spec fn is_true_system(worked: WorkedSystem, augmented: Matrix) -> Bool {
+  Working { start, stages } = worked.working
+  start.grid() == left_part(augmented, augmented.width) and match worked.outcome {
+    :solved(unknowns) => are_explicit(unknowns) and describe_solutions(unknowns, augmented)
+    :no_solution(row, right_side) => has_solutions(augmented, :no_solution)
+      and is_topmost_false_row(reached(start, stages, stages.size), row, right_side.value())
+  }
+}
+
+// Each formula settles its unknown, whatever the free ones are, since it has only those in it.
+pub spec fn are_explicit(unknowns: [Unknown]) -> Bool {
+  every unknown in unknowns {
+    if unknown is :fixed(formula) {
+      formula.scale.value() > 0
+        and formula.coefficients.size == unknowns.size
+        and every at, other in unknowns { other is :free or formula.coefficients[at].value() == 0 }
+    }
+  }
+}
+
+// The solutions are just the values that meet every formula, fractions included.
+pub spec fn describe_solutions(unknowns: [Unknown], augmented: Matrix) -> Bool {
+  unknowns.size == augmented.width - 1 and every x: Fractions {
+    if x.denominator != 0 and x.numerators.size == unknowns.size {
+      satisfies(augmented, x) == meets_all(x, unknowns)
+    }
+  }
+}
+
+pub spec fn meets_all(x: Fractions, unknowns: [Unknown]) -> Bool {
+  every column, unknown in unknowns {
+    if unknown is :fixed(formula) { meets(x, column, formula) }
+  }
+}
+
+pub spec fn meets(x: Fractions, column: Int, formula: Formula) -> Bool {
+  opaque
+  coefficients = values_of(formula.coefficients)
+  terms =
+    range_list(0, coefficients.size).sum(at => item(coefficients, at) * item(x.numerators, at))
+  formula.scale.value() * item(x.numerators, column)
+    == formula.constant.value() * x.denominator + terms
+}
+
+// The row reads 0 = right_side, which isn't 0, and no row above it is like that.
+pub spec fn is_topmost_false_row(grid: Grid, row: Int, right_side: Int) -> Bool {
+  last = grid.width - 1
+  leads_at(grid, row, last)
+    and grid.at(row, last) == right_side
+    and every above in 0..row { not leads_at(grid, above, last) }
 }
