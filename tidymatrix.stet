@@ -34,7 +34,7 @@ import ./src/working/polynomial
 import ./src/working/reduction { worked_reduction }
 import ./src/working/refusal
 import ./src/working/row_step
-import ./src/working/truth { is_true_reduction, is_true_system }
+import ./src/working/truth { is_true_determinant, is_true_reduction, is_true_system }
 import ./src/working/working
 
 pub type Request = request.Request
@@ -180,6 +180,9 @@ pub fn work_system(augmented: Matrix) -> WorkedSystem fails WorkingError {
 
 // Makes a square matrix triangular, and corrects its diagonal's product for the steps.
 pub fn work_determinant(given: Matrix) -> WorkedDeterminant fails WorkingError {
+  claim fails == (given.rows.size != given.width)
+  claim if succeeds { is_true_determinant(result, left_part(given, given.width)) }
+
   if given.rows.size != given.width { fail :not_square }
   worked_determinant(BigMatrix.of(given))
 }

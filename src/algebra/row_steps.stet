@@ -1,7 +1,10 @@
-// What a working's steps do to a grid, and to its null space.
+// What a working's steps do to a grid, to its null space and to its determinant.
 import ../meaning { swapped }
 import ../working/row_step { RowStep }
-import ./grid { Grid }
+import ./determinant {
+  determinant, is_linear_in_column, swapping_columns_negates, transposing_keeps_determinant,
+}
+import ./grid { Grid, grid_of }
 import ./sums { sum_is_linear }
 import ./vectors { Numbers, is_null, item, row_times }
 
@@ -124,4 +127,32 @@ proof fn product_of_mixed_row(
     j => known.at(second, j) * item(x, j),
     j => grid.at(row, j) * item(x, j),
   )
+}
+
+pub proof fn determinant_after_row_step(before: Grid, step: RowStep, after: Grid) {
+  require before.is_square(), is_row_step(before, step, after)
+  claim after.is_square() and match step {
+    :swap(_, _) => determinant(after) == -determinant(before)
+    :divide(_, divisor) => determinant(after) * divisor.value() == determinant(before)
+    :combine(_, scale, _, _) =>
+      scale.value() != 0 and determinant(after) == scale.value() * determinant(before)
+  }
+
+  // What's known is about columns, so take the step on the transposes.
+  unfold is_row_step(before, step, after)
+  (was, now) = (before.transposed(), after.transposed())
+  transposing_keeps_determinant(before)
+  transposing_keeps_determinant(after)
+  match step {
+    :swap(first, second) =>
+      swapping_columns_negates(min(first, second), max(first, second), was, now)
+    :divide(target, divisor) => is_linear_in_column(target, divisor.value(), now, 0, now, was)
+    :combine(target, scale, source, times) => {
+      // The part that's added has two equal columns, so it's its own negative.
+      added =
+        grid_of(was.height, was.width, (i, j) => was.at(i, if j == target { source } else { j }))
+      swapping_columns_negates(min(target, source), max(target, source), added, added)
+      is_linear_in_column(target, scale.value(), was, times.value(), added, now)
+    }
+  }
 }

@@ -126,6 +126,17 @@ pub fn is_solved(end: BigMatrix, pivots: [Size]) -> Bool {
     and end.rows.size.all_below(row => row < pivots.size or lead_of(end, row) is none)
 }
 
+pub fn is_triangle(square: BigMatrix) -> Bool {
+  require square.rows.size == square.width
+  claim if result {
+    every row in 0..square.width {
+      every column in 0..row { square.grid().at(row, column) == 0 }
+    }
+  }
+
+  square.width.all_below(row => row.all_below(column => square.rows[row][column].is_zero()))
+}
+
 proof fn pivot_is_no_mix(grid: Grid, column: Int) {
   require 0 <= column < grid.width, has_pivot(grid, column)
   claim not is_mix_of_earlier(grid, column)

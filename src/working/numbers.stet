@@ -1,5 +1,6 @@
 // Whole numbers and vectors of any size, since a working's numbers soon outgrow an Int.
 import big { Integer, Nat }
+import ../request { product }
 
 pub type BigVector = List<Integer>
 
@@ -31,8 +32,19 @@ pub fn least_scale(entry: Integer, pivot: Integer) -> Integer {
 }
 
 pub fn big_product(numbers: [Integer]) -> Integer {
+  claim result.value() == product(values_of(numbers))
+
   var total = Integer.from_int(1)
-  for number in numbers { total = total.mul(number) }
+  for at, number in numbers {
+    invariant total.value() == product(values_of(numbers[..at]))
+
+    proof product_grows(numbers[..at], number)
+    total = total.mul(number)
+  }
 
   total
+}
+
+pub proof fn product_grows(numbers: [Integer], last: Integer) {
+  claim product(values_of(numbers + [last])) == product(values_of(numbers)) * last.value()
 }

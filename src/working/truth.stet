@@ -1,9 +1,13 @@
 // What it means for a conclusion to be true of a matrix. Only claims use these definitions.
+import ../algebra/determinant { determinant, signed }
+import ../algebra/eigenvalues { is_triangle_of }
 import ../algebra/grid { Grid }
 import ../algebra/solutions { has_solutions, satisfies }
 import ../algebra/steps { left_part }
 import ../algebra/vectors { Fractions, Numbers, is_null, is_null_basis, item, leads_at }
 import ../matrix { Matrix }
+import ../request { product }
+import ./diagonal { Corrections, WorkedDeterminant }
 import ./equations { Formula, Unknown, WorkedSystem }
 import ./numbers { BigVector, values_of }
 import ./reduction { WorkedReduction }
@@ -90,4 +94,23 @@ pub spec fn is_topmost_false_row(grid: Grid, row: Int, right_side: Int) -> Bool 
   leads_at(grid, row, last)
     and grid.at(row, last) == right_side
     and every above in 0..row { not leads_at(grid, above, last) }
+}
+
+// The result is the determinant, and the numbers on the way do lead to it.
+pub spec fn is_true_determinant(worked: WorkedDeterminant, grid: Grid) -> Bool {
+  Working { start, stages } = worked.working
+  diagonal = values_of(worked.diagonal)
+  start.grid() == grid
+    and worked.determinant.value() == determinant(grid)
+    and is_triangle_of(reached(start, stages, stages.size), diagonal)
+    and worked.product.value() == product(diagonal)
+    and corrects(worked.corrections, worked.product.value(), determinant(grid))
+}
+
+// Making the corrections to the first number gives the second.
+pub spec fn corrects(corrections: Corrections, number: Int, corrected: Int) -> Bool {
+  Corrections { swaps, divisors, scales } = corrections
+  product(values_of(scales)) != 0
+    and signed(swaps, number * product(values_of(divisors)))
+      == corrected * product(values_of(scales))
 }
