@@ -6,6 +6,7 @@
 pub module
 
 import random
+import ./src/algebra/grid { same_entries }
 import ./src/algebra/solutions { has_solutions }
 import ./src/algebra/steps { left_part }
 import ./src/answer
@@ -34,7 +35,10 @@ import ./src/working/polynomial
 import ./src/working/reduction { worked_reduction }
 import ./src/working/refusal
 import ./src/working/row_step
-import ./src/working/truth { is_true_determinant, is_true_reduction, is_true_system }
+import ./src/working/truth {
+  are_true_eigenvalues, are_true_eigenvectors, is_true_determinant, is_true_reduction,
+  is_true_system,
+}
 import ./src/working/working
 
 pub type Request = request.Request
@@ -189,6 +193,11 @@ pub fn work_determinant(given: Matrix) -> WorkedDeterminant fails WorkingError {
 
 // Reduces a square matrix less the value on its diagonal. The value needn't be an eigenvalue.
 pub fn work_eigenvectors(given: Matrix, value: Int) -> WorkedEigenvectors fails WorkingError {
+  claim fails == (given.rows.size != given.width)
+  claim if succeeds {
+    are_true_eigenvectors(result, left_part(given, given.width), value)
+  }
+
   if given.rows.size != given.width { fail :not_square }
   worked_eigenvectors(given, value)
 }
@@ -196,6 +205,11 @@ pub fn work_eigenvectors(given: Matrix, value: Int) -> WorkedEigenvectors fails 
 // Gives the characteristic polynomial of a problem that was drawn with eigenvalues, and then works
 // out the eigenvectors for each.
 pub fn work_eigenvalues(drawn: Problem) -> WorkedEigenvalues fails WorkingError {
+  claim if drawn.answer.eigenspaces.is_empty() { fails :no_eigenvalues }
+  claim if succeeds {
+    are_true_eigenvalues(result, left_part(drawn.matrix, drawn.matrix.width))
+  }
+
   values = drawn_eigenvalues(drawn.matrix, drawn.answer, drawn.simple_form, drawn.steps)
   if drawn.matrix.width != values.size { fail :not_square }
   worked_eigenvalues(drawn.matrix, values)
@@ -203,9 +217,15 @@ pub fn work_eigenvalues(drawn: Problem) -> WorkedEigenvalues fails WorkingError 
 
 // Does the same for the coefficients of a system that was drawn with eigenvalues.
 pub fn work_system_eigenvalues(drawn: System) -> WorkedEigenvalues fails WorkingError {
+  spec grid = left_part(drawn.augmented, drawn.augmented.width - 1)
+  claim if drawn.answer.eigenspaces.is_empty() { fails :no_eigenvalues }
+  claim if succeeds { are_true_eigenvalues(result, grid) }
+
   values = drawn_eigenvalues(drawn.augmented, drawn.answer, drawn.simple_form, drawn.steps)
   if drawn.augmented.width != values.size + 1 { fail :not_square }
-  worked_eigenvalues(drawn.coefficients(), values)
+  square = drawn.coefficients()
+  proof same_entries(left_part(square, square.width), grid)
+  worked_eigenvalues(square, values)
 }
 
 // A column can show an eigenvalue too. A tight limit may leave no way around that, so the search

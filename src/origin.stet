@@ -1,4 +1,6 @@
 // Checks where a problem came from: a form that's simple, by steps that keep its answer.
+import ./algebra/eigenvalues { has_eigenvalues, pairs_keep_eigenvalues }
+import ./algebra/steps { follows_steps, left_part }
 import ./matrix { Matrix }
 import ./meaning { are_on_rows, are_paired, diagonal, is_reduced, is_simple_start, is_triangular }
 import ./request { Request }
@@ -25,11 +27,25 @@ pub fn has_simple_start(form: Matrix, steps: [Step], wanted: Request, rank: Int)
 // Returns the matrix's eigenvalues, if the steps keep them and lead to it from a triangular form.
 // A system's right side is left out.
 pub fn eigenvalues_shown(form: Matrix, steps: [Step], matrix: Matrix) -> List<Int>? {
+  claim if result is some(values) {
+    values.size == matrix.rows.size
+      and has_eigenvalues(left_part(matrix, values.size), values.sorted())
+  }
+
   size = form.rows.size
   if size > form.width or not is_zero_below_diagonal(form, size) { return none }
   if not come_in_pairs(steps, size) { return none }
   reached = form.apply(steps) catch _ { return none }
-  if reached == matrix { diagonal_of(form) } else { none }
+  if reached != matrix { return none }
+
+  proof follows_steps(form, steps, matrix, size)
+  proof pairs_keep_eigenvalues(
+    left_part(form, size),
+    diagonal(form),
+    steps,
+    diagonal(form).sorted(),
+  )
+  diagonal_of(form)
 }
 
 pub fn diagonal_of(form: Matrix) -> List<Int> {

@@ -1,4 +1,6 @@
 // Works out the characteristic polynomial and the eigenvectors of a drawn problem.
+import ../algebra/eigenvalues { has_eigenvalues }
+import ../algebra/steps { left_part }
 import ../answer { Answer }
 import ../matrix { Matrix }
 import ../origin { eigenvalues_shown }
@@ -6,6 +8,7 @@ import ../step { Step }
 import ./eigenvectors { WorkedEigenvectors, worked_eigenvectors }
 import ./polynomial { Polynomial }
 import ./refusal { WorkingError }
+import ./truth { are_true_eigenvalues }
 
 pub data WorkedEigenvalues {
   // This is the determinant of t times the identity, less the matrix.
@@ -22,6 +25,10 @@ pub fn drawn_eigenvalues(matrix: Matrix, answer: Answer, form: Matrix, steps: [S
 }
 
 pub fn worked_eigenvalues(square: Matrix, values: [Int]) -> WorkedEigenvalues {
+  spec grid = left_part(square, square.width)
+  proved require has_eigenvalues(grid, values.sorted())
+  claim are_true_eigenvalues(result, grid)
+
   polynomial = Polynomial.of(values)
   eigenspaces = polynomial.different_roots().map(value => worked_eigenvectors(square, value))
   WorkedEigenvalues { polynomial, eigenspaces }

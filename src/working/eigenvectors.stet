@@ -1,8 +1,10 @@
 // Works out the eigenvectors of a square matrix for one value.
+import ../algebra/steps { left_part }
 import ../matrix { Matrix }
 import ./big_matrix { BigMatrix }
 import ./numbers { BigVector }
 import ./reduction { worked_reduction }
+import ./truth { are_true_eigenvectors }
 import ./working { Working }
 
 pub data WorkedEigenvectors {
@@ -14,6 +16,8 @@ pub data WorkedEigenvectors {
 }
 
 pub fn worked_eigenvectors(square: Matrix, value: Int) -> WorkedEigenvectors {
+  claim are_true_eigenvectors(result, left_part(square, square.width), value)
+
   reduction = worked_reduction(BigMatrix.shifted(square, value))
   WorkedEigenvectors { value, working: reduction.working, vectors: reduction.null_space }
 }

@@ -1,7 +1,9 @@
 // A characteristic polynomial whose roots are whole numbers.
 import big { Integer }
+import ../algebra/polynomials { expansion_grows, is_times_factor }
 import ../terms { Term, sum_of_terms }
-import ./numbers { BigVector }
+import ./numbers { BigVector, values_of }
+import ./truth { is_expansion }
 
 pub data Polynomial {
   // These go from the highest power, which has 1, down to the constant.
@@ -11,15 +13,26 @@ pub data Polynomial {
 }
 
 pub fn Polynomial.of(values: [Int]) -> Polynomial {
+  claim result.roots == values.sorted()
+  claim is_expansion(values_of(result.coefficients), result.roots)
+
   roots = values.sorted()
   var coefficients: BigVector = [Integer.from_int(1)]
-  for root in roots { coefficients = times_factor(coefficients, root) }
+  for at, root in roots {
+    invariant is_expansion(values_of(coefficients), roots[..at])
+
+    next = times_factor(coefficients, root)
+    proof expansion_grows(values_of(coefficients), roots[..at], root, values_of(next))
+    coefficients = next
+  }
 
   Polynomial { coefficients, roots }
 }
 
 // Multiplies by t - root.
 fn times_factor(coefficients: [Integer], root: Int) -> BigVector {
+  claim is_times_factor(values_of(coefficients), root, values_of(result))
+
   List.filled_by(coefficients.size + 1, at => {
     raised = if at < coefficients.size { coefficients[at] } else { Integer.from_int(0) }
     if at == 0 { raised } else { raised.sub(coefficients[at - 1].mul_int(root)) }
@@ -28,7 +41,11 @@ fn times_factor(coefficients: [Integer], root: Int) -> BigVector {
 
 // Each root once, from the least up.
 pub fn Polynomial.different_roots(self) -> List<Int> {
-  var different = copy @roots
+  claim every root in @roots { result.has(root) }
+  claim every root in result { @roots.has(root) }
+  claim every at in 1..result.size { result[at - 1] < result[at] }
+
+  var different = @roots.sorted()
   different.dedup()
   different
 }

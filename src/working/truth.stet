@@ -1,13 +1,15 @@
 // What it means for a conclusion to be true of a matrix. Only claims use these definitions.
 import ../algebra/determinant { determinant, signed }
-import ../algebra/eigenvalues { is_triangle_of }
+import ../algebra/eigenvalues { has_eigenvalues, is_triangle_of }
 import ../algebra/grid { Grid }
 import ../algebra/solutions { has_solutions, satisfies }
 import ../algebra/steps { left_part }
 import ../algebra/vectors { Fractions, Numbers, is_null, is_null_basis, item, leads_at }
 import ../matrix { Matrix }
 import ../request { product }
+import ./characteristic { WorkedEigenvalues }
 import ./diagonal { Corrections, WorkedDeterminant }
+import ./eigenvectors { WorkedEigenvectors }
 import ./equations { Formula, Unknown, WorkedSystem }
 import ./numbers { BigVector, values_of }
 import ./reduction { WorkedReduction }
@@ -113,4 +115,36 @@ pub spec fn corrects(corrections: Corrections, number: Int, corrected: Int) -> B
   product(values_of(scales)) != 0
     and signed(swaps, number * product(values_of(divisors)))
       == corrected * product(values_of(scales))
+}
+
+pub spec fn are_true_eigenvectors(worked: WorkedEigenvectors, grid: Grid, value: Int) -> Bool {
+  worked.value == value
+    and worked.working.start.grid() == grid.shifted(value)
+    and is_null_basis(grid.shifted(value), vectors_of(worked.vectors))
+}
+
+// The roots are the eigenvalues, and each different one has its eigenvectors, from the least up.
+pub spec fn are_true_eigenvalues(worked: WorkedEigenvalues, grid: Grid) -> Bool {
+  WorkedEigenvalues { polynomial, eigenspaces } = worked
+  has_eigenvalues(grid, polynomial.roots)
+    and is_expansion(values_of(polynomial.coefficients), polynomial.roots)
+    and (every root in polynomial.roots {
+      any space in eigenspaces { space.value == root }
+    })
+    and (every at in 1..eigenspaces.size { eigenspaces[at - 1].value < eigenspaces[at].value })
+    and every space in eigenspaces {
+      polynomial.roots.has(space.value) and are_true_eigenvectors(space, grid, space.value)
+    }
+}
+
+// The polynomial with these coefficients, highest first, is the product of t - root over the roots.
+pub spec fn is_expansion(coefficients: [Int], roots: [Int]) -> Bool {
+  coefficients.size == roots.size + 1 and every t: Int {
+    value_at(coefficients, t) == product(roots.map(root => t - root))
+  }
+}
+
+pub spec fn value_at(coefficients: [Int], t: Int) -> Int {
+  last = coefficients.last() else return 0
+  value_at(coefficients[..coefficients.size - 1], t) * t + last
 }
