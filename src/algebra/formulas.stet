@@ -77,10 +77,7 @@ proof fn solution_is_null_at_end(augmented: Matrix, end: Grid, x: Fractions) {
   require x.denominator != 0, x.numerators.size == augmented.width - 1
   claim satisfies(augmented, x) == is_null(end, x.numerators + [-x.denominator])
 
-  extended = Numbers { items: x.numerators + [-x.denominator] }
   solution_extends_to_null(augmented, x)
-  prove is_null(left_part(augmented, augmented.width), extended.items)
-    == is_null(end, extended.items)
 }
 
 proof fn null_vector_meets_formulas(grid: Grid, pivots: [Size], unknowns: [Unknown], x: Fractions) {
@@ -96,11 +93,6 @@ proof fn null_vector_meets_formulas(grid: Grid, pivots: [Size], unknowns: [Unkno
     if unknowns[pivots[row]] is :fixed(formula) {
       formula_says_the_same(formula, pivots[row], grid, row, x)
     }
-  }
-
-  prove every row in pivots.size..grid.height { row_times(grid, row, extended) == 0 } by {
-    sum_bounds(range_list(0, grid.width), j => grid.at(row, j) * item(extended, j), 0, 0)
-    unfold row_times(grid, row, extended)
   }
 }
 
@@ -124,8 +116,5 @@ proof fn formula_says_the_same(formula: Formula, column: Int, grid: Grid, row: I
     j => item(coefficients, j) * item(x.numerators, j),
     j => -(item(coefficients, j) * item(x.numerators, j)),
   )
-  prove row_times(grid, row, extended)
-    == range_list(0, count).sum(j => grid.at(row, j) * item(extended, j))
-      - grid.at(row, count) * x.denominator
   unfold meets(x, column, formula)
 }

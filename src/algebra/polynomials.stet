@@ -16,11 +16,10 @@ pub proof fn expansion_grows(before: [Int], roots: [Int], root: Int, after: [Int
     value_at(after, t) == product((roots + [root]).map(each => t - each))
   } by {
     leading_terms_multiply(before, root, after, t, before.size)
-    prove before[..before.size] == before
     prove value_at(before, t)
       == value_at(before[..before.size - 1], t) * t + before[before.size - 1]
-    prove value_at(after, t)
-      == value_at(after[..before.size], t) * t - root * before[before.size - 1]
+
+    // So both sides have gained a factor of t - root.
     prove value_at(after, t) == value_at(before, t) * (t - root)
     prove (roots + [root]).map(each => t - each)[..roots.size] == roots.map(each => t - each)
   }

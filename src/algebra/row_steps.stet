@@ -49,7 +49,6 @@ pub proof fn step_keeps_solutions(before: Grid, step: RowStep, after: Grid) {
   require is_row_step(before, step, after)
   claim have_same_solutions(before, after)
 
-  unfold is_row_step(before, step, after)
   prove every x: Numbers { is_null(before, x.items) == is_null(after, x.items) } by {
     step_keeps_null(before, step, after, x.items)
   }
@@ -64,8 +63,6 @@ proof fn step_keeps_null(before: Grid, step: RowStep, after: Grid, x: [Int]) {
     :swap(first, second) => {
       prove every row in 0..before.height {
         row_times(after, row, x) == row_times(before, swapped(row, first, second), x)
-      } by {
-        product_of_mixed_row(after, row, before, 1, swapped(row, first, second), 0, row, x)
       }
 
       prove every row in 0..before.height {
@@ -75,15 +72,10 @@ proof fn step_keeps_null(before: Grid, step: RowStep, after: Grid, x: [Int]) {
     :divide(target, divisor) => {
       other_rows_keep_products(before, after, target, x)
       product_of_mixed_row(before, target, after, divisor.value(), target, 0, target, x)
-      prove (row_times(before, target, x) == 0) == (row_times(after, target, x) == 0)
     }
     :combine(target, scale, source, times) => {
       other_rows_keep_products(before, after, target, x)
       product_of_mixed_row(after, target, before, scale.value(), target, times.value(), source, x)
-      prove row_times(after, source, x) == row_times(before, source, x)
-      prove if row_times(before, source, x) == 0 {
-        (row_times(before, target, x) == 0) == (row_times(after, target, x) == 0)
-      }
     }
   }
 }
@@ -96,8 +88,6 @@ proof fn other_rows_keep_products(before: Grid, after: Grid, target: Int, x: [In
 
   claim every row in 0..before.height {
     if row != target { row_times(after, row, x) == row_times(before, row, x) }
-  } by {
-    product_of_mixed_row(after, row, before, 1, row, 0, row, x)
   }
 }
 

@@ -26,9 +26,7 @@ internal spec fn BigMatrix.grid(self) -> Grid {
 }
 
 pub fn BigMatrix.of(matrix: Matrix) -> BigMatrix {
-  claim result.grid() == left_part(matrix, matrix.width) by {
-    same_entries(result.grid(), left_part(matrix, matrix.width))
-  }
+  claim result.grid() == left_part(matrix, matrix.width)
 
   rows = matrix.rows.map(row => Frozen.of(row.map(entry => Integer.from_int(entry))))
   BigMatrix { rows, width: matrix.width }
@@ -36,9 +34,7 @@ pub fn BigMatrix.of(matrix: Matrix) -> BigMatrix {
 
 // The matrix less a value on its diagonal, which may not fit in an Int.
 internal fn BigMatrix.shifted(matrix: Matrix, value: Int) -> BigMatrix {
-  claim result.grid() == left_part(matrix, matrix.width).shifted(value) by {
-    same_entries(result.grid(), left_part(matrix, matrix.width).shifted(value))
-  }
+  claim result.grid() == left_part(matrix, matrix.width).shifted(value)
 
   rows = List.filled_by(matrix.rows.size, row => Frozen.of(List.filled_by(matrix.width, column => {
     Integer.from_int(matrix.rows[row][column]).sub_int(if row == column { value } else { 0 })

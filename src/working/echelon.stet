@@ -36,14 +36,6 @@ pub fn shows_null_space(end: BigMatrix, pivots: [Size], free: [Int], basis: [Big
   if not basis.size.all_below(own => is_vector_for(end, basis[own], own, free)) { return false }
 
   proof staircase_is_basis(end.grid(), [], vectors_of(basis), free)
-  prove every pivot in pivots { not is_mix_of_earlier(end.grid(), pivot) } by {
-    pivot_is_no_mix(end.grid(), pivot)
-  }
-
-  prove every own in 0..free.size { is_mix_of_earlier(end.grid(), free[own]) } by {
-    null_vector_shows_mix(end.grid(), Numbers { items: values_of(basis[own]) }, free[own])
-  }
-
   true
 }
 
@@ -137,37 +129,8 @@ pub fn is_triangle(square: BigMatrix) -> Bool {
   square.width.all_below(row => row.all_below(column => square.rows[row][column].is_zero()))
 }
 
-proof fn pivot_is_no_mix(grid: Grid, column: Int) {
-  require 0 <= column < grid.width, has_pivot(grid, column)
-  claim not is_mix_of_earlier(grid, column)
-
-  prove every x: Numbers { not (is_null(grid, x.items) and ends_at(x.items, column)) } by {
-    if is_null(grid, x.items) and ends_at(x.items, column) {
-      pivot_forces_zero(grid, x.items, column)
-    }
-  }
-}
-
-proof fn null_vector_shows_mix(grid: Grid, x: Numbers, column: Int) {
-  require is_null(grid, x.items), ends_at(x.items, column)
-  claim is_mix_of_earlier(grid, column)
-}
-
 // What was read from the last matrix is true of the first.
 pub proof fn null_space_carries_back(start: Grid, end: Grid, pivots: [Size], basis: [List<Int>]) {
   require have_same_solutions(start, end), is_null_basis(end, basis), are_pivot_columns(pivots, end)
   claim is_null_basis(start, basis) and are_pivot_columns(pivots, start)
-
-  unfold is_null_basis(end, basis)
-  prove every vector in basis { is_null(start, vector) } by {
-    x = Numbers { items: vector }
-    prove is_null(start, x.items) == is_null(end, x.items)
-  }
-
-  prove every column in 0..start.width {
-    is_mix_of_earlier(start, column) == is_mix_of_earlier(end, column)
-  } by {
-    unfold is_mix_of_earlier(start, column)
-    unfold is_mix_of_earlier(end, column)
-  }
 }

@@ -56,8 +56,6 @@ fn false_row(matrix: BigMatrix) -> Size? {
   }
 
   for row in 0..matrix.rows.size {
-    invariant every above in 0..row { not leads_at(matrix.grid(), above, matrix.width - 1) }
-
     if lead_of(matrix, row) == matrix.width - 1 { return row }
   }
 

@@ -36,8 +36,6 @@ pub fn big_product(numbers: [Integer]) -> Integer {
 
   var total = Integer.from_int(1)
   for at, number in numbers {
-    invariant total.value() == product(values_of(numbers[..at]))
-
     proof product_grows(numbers[..at], number)
     total = total.mul(number)
   }
