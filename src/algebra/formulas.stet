@@ -7,7 +7,7 @@ import ./grid { Grid }
 import ./row_steps { have_same_solutions }
 import ./solutions { has_solutions, satisfies, solution_extends_to_null }
 import ./steps { left_part }
-import ./vectors { Fractions, Numbers, has_pivot, is_null, item, pivot_forces_zero, row_times }
+import ./vectors { Fractions, has_pivot, is_null, item, pivot_forces_zero, row_times }
 
 // The formula is the row, with its other unknowns moved to the right side.
 pub spec fn restates(formula: Formula, column: Int, grid: Grid, row: Int) -> Bool {

@@ -1,7 +1,7 @@
 // A matrix with entries of any size, and what a row step does to one.
 import big { Integer }
 import unicode
-import ../algebra/grid { Grid, same_entries }
+import ../algebra/grid { Grid }
 import ../algebra/row_steps { is_row_step }
 import ../algebra/steps { left_part }
 import ../matrix { Matrix }

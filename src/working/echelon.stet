@@ -4,12 +4,10 @@ import big { Integer }
 import ../algebra/grid { Grid }
 import ../algebra/row_steps { have_same_solutions }
 import ../algebra/staircase { staircase_is_basis }
-import ../algebra/vectors {
-  Numbers, has_pivot, is_null, is_null_basis, item, leads_at, pivot_forces_zero, row_times,
-}
+import ../algebra/vectors { has_pivot, is_null, is_null_basis, item, leads_at, row_times }
 import ./big_matrix { BigMatrix }
 import ./numbers { BigVector, values_of }
-import ./truth { are_pivot_columns, ends_at, is_mix_of_earlier, vectors_of }
+import ./truth { are_pivot_columns, ends_at, vectors_of }
 
 // The column of a row's first nonzero entry.
 pub fn lead_of(matrix: BigMatrix, row: Size) -> Size? {

@@ -3,7 +3,6 @@ import big { Integer }
 import ../algebra/formulas {
   false_row_leaves_none, formulas_give_solutions, restate_rows, restates,
 }
-import ../algebra/vectors { leads_at }
 import ../matrix { Matrix }
 import ../terms { Term, sum_of_terms, unknown_name }
 import ./big_matrix { BigMatrix }
