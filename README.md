@@ -1,6 +1,6 @@
 # tidymatrix
 
-A Stet package that draws small whole-number matrices and systems of equations with a chosen rank, determinant or eigenvalues, along with their exact answers. It's for worksheets, exams and numerical tests. Each problem starts as a simple form whose answer can be read off, and is scrambled by random reversible steps.
+A Stet package that draws small whole-number matrices and systems of equations with a chosen rank, determinant or eigenvalues, along with their exact answers. It's for worksheets, exams and numerical tests. Each problem starts as a simple form whose answer can be read off, and is scrambled by random reversible steps. It also writes worked solutions, for those problems or for your own.
 
 Add it to your project with `stet add PATH_TO_THIS_FOLDER local/tidymatrix`.
 
@@ -31,7 +31,7 @@ fn main() {
 -5 x1 + 4 x2 + 3 x3 = -3
 x = [2, 1, 1]
 ```
-The same request and seed give the same problem. For a fresh one each run, pass `Random.below(1_000_000)`. [demo/main.stet](demo/main.stet) prints a worksheet and its key: build it with `stet build demo/main.stet -o tmp/demo`, and run `tmp/demo 7`.
+The same request and seed give the same problem. For a fresh one each run, pass `Random.below(1_000_000)`. [demo/main.stet](demo/main.stet) prints a worksheet and its worked key: build it with `stet build demo/main.stet -o tmp/demo`, and run `tmp/demo 7`.
 
 ## Asking
 A `Request` has `rows`, `columns` and `max_entry`, which limits the size of every entry of the problem and of its answer's vectors. It may also have any of `rank`, `determinant` and `eigenvalues` (all of them, with repeats).
@@ -51,9 +51,52 @@ A `Request` has `rows`, `columns` and `max_entry`, which limits the size of ever
 | `simple_form` | The triangular or reduced matrix that it started from, which may exceed `max_entry` |
 | `steps` | The additions, swaps and negations that lead from there to the problem. They're on rows alone, unless you asked for eigenvalues. |
 
-`problem.matrix.undo(problem.steps)` gives the simple form, and `apply` goes the other way. Matrices, systems and steps all print, so `"{step.inverse()}"` for each step in reverse is a worked reduction, though seldom the shortest.
+`problem.matrix.undo(problem.steps)` gives the simple form, and `apply` goes the other way. Matrices, systems and steps all print. These steps aren't what a student would do, so for an answer key use a working.
 
 No row is all zeros, has just one nonzero entry, or is a multiple of another, except where the request forces that, as a rank of 1 does. NOTES.md has the details.
+
+## Worked solutions
+A working is an elimination without fractions. It shows the start, each step with the matrix after it, and a conclusion. NOTES.md has the method.
+
+```stet
+import local/tidymatrix { Matrix, work_system }
+
+fn main() {
+  typed = Matrix.of([[4, 2, 6], [6, 3, 9]]) else panic("the rows differ in size")
+  Console.print("{work_system(typed)}")
+}
+```
+```text
+4  2  6
+6  3  9
+
+R1 -> R1 / 2
+2  1  3
+6  3  9
+
+R2 -> R2 / 3
+2  1  3
+2  1  3
+
+R2 -> R2 - R1
+2  1  3
+0  0  0
+
+2 x1 = 3 - x2
+x2 is free
+```
+
+| Call | Its conclusion, as data |
+|-|-|
+| `work_reduction(matrix)` | `rank`, `pivot_columns`, and a basis in `null_space` |
+| `work_system(augmented)`, with the right side last. For a drawn system, pass `system.augmented`. | `outcome` is `:no_solution(row, right_side)`, or `:solved(unknowns)` where each is `:free` or `:fixed(formula)` |
+| `work_determinant(matrix)` | `diagonal`, its `product`, the `corrections` and the `determinant` |
+| `work_eigenvectors(matrix, value)` | A basis in `vectors`, which is empty if the value isn't an eigenvalue |
+| `work_eigenvalues(problem)` or `work_system_eigenvalues(system)`, drawn with eigenvalues | The characteristic `polynomial`, and in `eigenspaces` the eigenvector working for each different eigenvalue |
+
+Each result prints. The first four have a `working`, with its `start` and its `stages`, each of which has a `step` and the `matrix` after it. An entry is `matrix.rows[i][j]`, and is a `big.Integer`, since `max_entry` doesn't cover a working.
+
+A working keeps every matrix, so it grows fast. A 30 by 30 system takes about 0.1 s and prints as 10 MB, and an 80 by 80 one prints as 1.5 GB. As data, a 100 by 100 system takes about 0.3 s and 140 MB, and the workings for 100 different eigenvalues take half a minute and 13 GB.
 
 ## Failures
 - **`Contradiction`** means that the request can't be met, and says why. An example is a nonzero determinant with deficient rank.
@@ -61,10 +104,12 @@ No row is all zeros, has just one nonzero entry, or is a multiple of another, ex
   - An eigenvalue that's near the limit or past it. At a limit of 9, a system with the eigenvalues 15 and 0 is missed on most seeds.
   - A determinant that's near the largest that the limit allows, most often in a system.
   - Many rows of a low rank, such as 100 by 10 at rank 2 with a limit of 9.
+- **`WorkingError`** means that there's no working for what you gave: a system with no unknowns, the determinant or eigenvectors of a matrix that isn't square, or the eigenvalues of a problem that was drawn without them. It also refuses a problem that was changed, so that its simple form and steps no longer show its eigenvalues.
 
 A classroom problem usually takes under a millisecond, and a 100 by 100 one from milliseconds to seconds. Giving up is slower, and can take minutes at 30 rows or more, so lower `max_attempts` there. Large matrices come out with many zeros. No size is refused as too large, so put a ceiling on one that comes from outside.
 
 ## What's proved, checked and tested
+### Drawing
 **Proved,** for every call that returns or fails:
 - Undoing the recorded steps restores the simple form exactly, with no overflow on the way.
 - A request is refused exactly when one of these is true of it:
@@ -96,3 +141,21 @@ The checks read most of this off the simple form, and src/algebra proves that it
 - How matrices, systems and steps print, and that a seed repeats its problem.
 
 The tests also compare drawn problems with separate big-integer elimination, which shares nothing with those definitions.
+
+### Workings
+**Proved,** for every call that returns or fails:
+- A working starts from the matrix that you gave, less the value on its diagonal for eigenvectors.
+- Each step, done exactly on the matrix before it, gives the matrix shown, and never gains or loses a solution, fractions included. That a division leaves no remainder is checked as it's done.
+- A system is refused exactly when it has no unknowns, and a determinant or eigenvectors exactly when the matrix isn't square. A problem whose answer has no eigenvalues is refused.
+
+**Checked on every call.** It's proved that whatever is returned has all of these, by the definitions above. A working that didn't pass would cause a panic.
+- A reduction's rank is the matrix's own, its pivot columns are those that aren't a mix of earlier ones, and its vectors are a basis of the null space.
+- A system's solutions are just the values that meet its formulas, and each formula has only free unknowns on its right. If it's said to have no solution it has none, and the row that's named is the last matrix's topmost false one.
+- A determinant is the matrix's own. The diagonal is the last matrix's, and its product with the corrections gives the result.
+- Eigenvectors are a basis of the value's eigenspace. A polynomial's roots are the matrix's eigenvalues, its coefficients are their expansion, and each different root has one working, least first.
+
+**Only tested:**
+- The steps are the ones that the method calls for, each basis vector is the smallest for its free column, and the corrections are listed as the steps made them. The tests compare with a separate version of the method, on every 2 by 3 and 3 by 2 matrix with entries from -2 to 2 (2 by 2 for determinants) and on generated ones up to 5 by 5.
+- A working doesn't panic, and a problem that was drawn with eigenvalues isn't refused.
+- A drawn problem's working agrees with its answer. Each is true of the same matrix, as above, but only the tests compare the two.
+- How workings print, and that a 30 by 30 system's comes within 10 seconds.
