@@ -1,8 +1,8 @@
 # Notes
 
 ## Open questions about the spec
-- **When does a system with no solution stop?** We finish the way down, and then look for a row that reads 0 = c. Stopping as soon as one appears would be shorter, and could name a different row.
-- **What if a drawn problem was changed before its eigenvalues are worked?** We refuse it unless its simple form and steps still show the matrix's eigenvalues, since the polynomial could otherwise be false.
+- **May a chosen solution have an entry beyond the limit,** as the lock code 12, 34 has at a limit of 9? We refuse it as a contradiction, with a reason of its own, since rule 3 covers the answer's vectors. Raising the limit gets it drawn.
+- **May a chosen solution be all zeros?** We draw it, since such systems exist (rule 5), though every right side is then 0 and gives that solution away.
 
 ## Rules that must always hold
 1. The problem has exactly the size, rank, determinant, eigenvalues and number of solutions that I asked for.
@@ -13,6 +13,8 @@
 6. No row gives the answer away, unless what I asked for forces it.
 7. Each step of a working, done exactly on the matrix before it, gives the matrix shown, and never gains or loses a solution.
 8. A working's conclusion is true of the matrix that I gave, so a drawn problem's working agrees with its answer on rank, determinant, solutions and eigenspaces.
+9. A system that's drawn for my solution comes with that very solution, and it meets every equation exactly.
+10. If I give no solution, every seed draws what it did before I could give one, as fast, with the same answer and recorded steps.
 
 ## Other rules that a user would notice
 ### Drawing
@@ -26,7 +28,9 @@
 - A repeated eigenvalue has a full set of eigenvectors. If it's the only eigenvalue it has just one, since a full set would make the matrix a multiple of the identity. For 0, the rank decides.
 - A square matrix of full rank gets a determinant from -10 to 10, unless a determinant or eigenvalues were asked for.
 - The limit is a ceiling. Entries may go anywhere up to it, however generous it is, and needn't come near it. It has to be at least 1, even at rank 0.
-- Without eigenvalues, the pivots are in the first columns, and the solution has its free unknowns at 0. With eigenvalues they may not be.
+- Without eigenvalues, the pivots are in the first columns, and a solution that I didn't choose has its free unknowns at 0. With eigenvalues they may not be.
+- A chosen solution is the only one, or one of infinitely many, and its free unknowns needn't be 0. It's refused if the system is to have no solution, if it hasn't one number for each unknown, or if it's beyond the limit, each for a reason of its own.
+- A right side is all zeros only at rank 0, or for a chosen solution that's all zeros.
 - Above rank 1, no row of a reduced simple form is left in the problem.
 - A column that shows an eigenvalue, by being blank off the diagonal, is avoided but not ruled out.
 
@@ -37,10 +41,10 @@
 - To clear an entry, its row becomes a times itself plus b times the pivot's row, in one step, with the least positive a.
 - A step that changes nothing is left out. Steps print as recorded ones do, and also as `R3 -> 4 R3 + 5 R2` and `R2 -> R2 / -4`. Dividing by -1 prints as `R2 -> -R2`.
 - A reduction concludes with the rank, the pivot columns and a basis of the null space. Each free column, left to right, gives the smallest whole vector that's positive there and 0 in the other free columns, so the basis may differ from the answer's.
-- A system concludes with a line for each unknown, in order, such as `x1 = 2 - 2 x2`, `2 x1 = 3 - x2` or `x2 is free`. Zero terms are left out, except as in `x1 = 0`. If the way down leaves a row that reads 0 = c, with c not 0, it stops there and names the topmost. A system with no unknowns is refused.
+- A system concludes with a line for each unknown, in order, such as `x1 = 2 - 2 x2`, `2 x1 = 3 - x2` or `x2 is free`. Zero terms are left out, except as in `x1 = 0`. The way down is always finished, even if a row reads 0 = c, with c not 0, before then. If it leaves such a row, the working stops there and names the topmost. A system with no unknowns is refused.
 - A determinant goes down only. It shows the diagonal's product, the corrections for swaps, divisions and multiplied rows, and then the result. A matrix that isn't square is refused.
 - Eigenvectors are the reduction of a square matrix less the value on its diagonal. If there are none, it says that the value isn't an eigenvalue. A matrix that isn't square is refused.
-- A problem or a system that was drawn with eigenvalues gives its characteristic polynomial, expanded and factored, and then the eigenvectors of each different eigenvalue, least first. One that was drawn without them is refused. The polynomial is det(t I - A), so it always leads with 1.
+- A problem or a system that was drawn with eigenvalues gives its characteristic polynomial, expanded and factored, and then the eigenvectors of each different eigenvalue, least first. One that was drawn without them is refused, and so is one that was changed, unless its simple form and steps still show the matrix's eigenvalues. The polynomial is det(t I - A), so it always leads with 1.
 
 ### Both
 - Rows and columns count from 0 in data, and from 1 in what's printed.
