@@ -107,8 +107,8 @@ pub fn draw_matrix(wanted: Request, seed: Int, max_attempts: Size = default_atte
   }
 
   claim if every rank: Int { not allows_rank(wanted, none, rank) } { fails Contradiction }
-  claim (fails Contradiction) == not is_consistent(wanted, none)
-  claim if fails Contradiction(reason) { is_true_reason(reason, wanted, none) }
+  claim (fails Contradiction) == not is_consistent(wanted, none, none)
+  claim if fails Contradiction(reason) { is_true_reason(reason, wanted, none, none) }
   claim if fails Contradiction(_) { random.new never called }
 
   // Nobody is handed a singular matrix that's said to have a nonzero determinant.
@@ -158,8 +158,8 @@ pub fn draw_system(
   }
 
   claim if every rank: Int { not allows_rank(wanted, solutions, rank) } { fails Contradiction }
-  claim (fails Contradiction) == not is_consistent(wanted, solutions)
-  claim if fails Contradiction(reason) { is_true_reason(reason, wanted, solutions) }
+  claim (fails Contradiction) == not is_consistent(wanted, solutions, none)
+  claim if fails Contradiction(reason) { is_true_reason(reason, wanted, solutions, none) }
   claim if fails Contradiction(_) { random.new never called }
 
   plan = Plan.of(wanted, solutions)

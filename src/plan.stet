@@ -1,6 +1,7 @@
 // Refuses a contradictory request, and settles what a sound one leaves open. Nothing here is
 // random.
 import big { Integer }
+import ./matrix { Vector, are_within }
 import ./request {
   Contradiction, Request, Solutions, allows_rank, is_consistent, is_high_enough, is_true_reason,
   meets_hadamard, meets_schur, up_to_determinant, up_to_rank,
@@ -17,16 +18,19 @@ pub type Plan {
   pub readonly eigenvalues: List<Int>?,
   // This is none for a matrix that has no right side.
   pub readonly solutions: Solutions?,
+  // The solution that the system has to come with, if the caller chose one.
+  pub readonly chosen: Vector?,
 }
   claim @rows >= 1 and @columns >= 1
 
-pub fn Plan.of(request: Request, solutions: Solutions? = none) -> Plan fails Contradiction {
+pub fn Plan.of(request: Request, solutions: Solutions? = none, chosen: Vector? = none) -> Plan
+    fails Contradiction {
   claim if succeeds { allows_rank(request, solutions, result.rank) }
   claim if succeeds { is_high_enough(result.rank, request, solutions) }
 
   // A request is refused exactly when there's a reason to, and the reason that's given is true.
-  claim succeeds == is_consistent(request, solutions)
-  claim if fails Contradiction(reason) { is_true_reason(reason, request, solutions) }
+  claim succeeds == is_consistent(request, solutions, chosen)
+  claim if fails Contradiction(reason) { is_true_reason(reason, request, solutions, chosen) }
 
   // The rank is only blamed if there's none that would do.
   claim if fails :rank_out_of_range
@@ -55,10 +59,12 @@ pub fn Plan.of(request: Request, solutions: Solutions? = none) -> Plan fails Con
     fail :determinant_beyond_limit
   }
 
+  if chosen is some(values) { check_chosen(values, request, solutions) }
+
   // Beside other eigenvalues, a low rank gives 0 more eigenvectors. Below 2 it forces giveaways.
   is_low_better = eigenvalues is some(values) and values.any(value => value != 0)
   rank = if is_low_better { max(ranks.low, min(2, ranks.high)) } else { ranks.high }
-  Plan { rows, columns, max_entry, rank, determinant, eigenvalues, solutions }
+  Plan { rows, columns, max_entry, rank, determinant, eigenvalues, solutions, chosen }
 }
 
 fn check_shape(request: Request) fails Contradiction {
@@ -74,13 +80,19 @@ fn check_shape(request: Request) fails Contradiction {
   if request.eigenvalues is some(values) and values.size != rows { fail :eigenvalues_against_size }
 }
 
+fn check_chosen(values: [Int], request: Request, solutions: Solutions?) fails Contradiction {
+  if solutions == :no_solution { fail :solution_against_no_solution }
+  if values.size != request.columns { fail :solution_against_size }
+  if not are_within(values, request.max_entry) { fail :solution_beyond_limit }
+}
+
 fn allowed_ranks(request: Request, solutions: Solutions?) -> Ranks fails Contradiction {
   proved require request.rows >= 1, request.columns >= 1
   proved require if request.rank is some(asked) { 0 <= asked <= min(request.rows, request.columns) }
   proved require request.rows == request.columns
     or (request.determinant is none and request.eigenvalues is none)
   proved require if request.eigenvalues is some(values) { values.size == request.rows }
-  claim if fails Contradiction(reason) { is_true_reason(reason, request, solutions) }
+  claim if fails Contradiction(reason) { is_true_reason(reason, request, solutions, none) }
 
   Request { rows, columns, .. } = request
   var ranks = Ranks { low: request.rank else 0, high: request.rank else min(rows, columns) }

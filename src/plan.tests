@@ -55,3 +55,21 @@ test "eigenvalues are refused if their sum or their squares are too large" {
   expect Plan.of(Request { ..square(2), eigenvalues: [10, 9] }) fails :eigenvalues_beyond_limit
   expect Plan.of(Request { ..square(2), eigenvalues: [13, -13] }) fails :eigenvalues_beyond_limit
 }
+
+test "a chosen solution has to have one number for each unknown" {
+  wide = Request { ..square(2), columns: 3 }
+  expect Plan.of(wide, :infinitely_many, [2, -1, 3]).chosen == [2, -1, 3]
+  chosen: Vector = each([], [2, -1], [2, -1, 3, 1])
+  expect Plan.of(wide, :infinitely_many, chosen) fails :solution_against_size
+}
+
+test "a system with no solution can't have a chosen one, of any length" {
+  chosen: Vector = each([], [2, -1], [2, -1, 3])
+  expect Plan.of(square(3), :no_solution, chosen) fails :solution_against_no_solution
+}
+
+test "a chosen solution is refused just past the limit" {
+  expect Plan.of(square(2), :exactly_one, [9, -9]).chosen == [9, -9]
+  too_large = each(10, -10, Int.min_value(), Int.max_value())
+  expect Plan.of(square(2), :exactly_one, [1, too_large]) fails :solution_beyond_limit
+}

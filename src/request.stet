@@ -27,6 +27,9 @@ pub type Contradiction =
   | eigenvalues_against_determinant
   | eigenvalues_beyond_limit
   | solutions_against_rank
+  | solution_against_no_solution
+  | solution_against_size
+  | solution_beyond_limit
 
 pub Contradiction is Shown {
   fn text(self) -> Text {
@@ -42,6 +45,9 @@ pub Contradiction is Shown {
       :eigenvalues_against_determinant => "the eigenvalues have to multiply to the determinant"
       :eigenvalues_beyond_limit => "entries within max_entry can't make such large eigenvalues"
       :solutions_against_rank => "no system of this shape and rank has that many solutions"
+      :solution_against_no_solution => "a system with no solution can't have a chosen one"
+      :solution_against_size => "a solution has to have one number for each unknown"
+      :solution_beyond_limit => "every number in a solution has to be within max_entry"
     }
   }
 }
@@ -73,12 +79,17 @@ pub spec fn is_high_enough(rank: Int, request: Request, solutions: Solutions?) -
 }
 
 // No reason to refuse the request is true of it.
-pub spec fn is_consistent(request: Request, solutions: Solutions?) -> Bool {
-  every reason: Contradiction { not is_true_reason(reason, request, solutions) }
+pub spec fn is_consistent(request: Request, solutions: Solutions?, chosen: List<Int>?) -> Bool {
+  every reason: Contradiction { not is_true_reason(reason, request, solutions, chosen) }
 }
 
-// What each reason for a refusal says about the request.
-pub spec fn is_true_reason(reason: Contradiction, request: Request, solutions: Solutions?) -> Bool {
+// What each reason for a refusal says about the request, and about any solution that was chosen.
+pub spec fn is_true_reason(
+  reason: Contradiction,
+  request: Request,
+  solutions: Solutions?,
+  chosen: List<Int>?,
+) -> Bool {
   Request { rows, columns, max_entry, determinant, eigenvalues, .. } = request
   match reason {
     :size_below_one => rows < 1 or columns < 1
@@ -90,6 +101,10 @@ pub spec fn is_true_reason(reason: Contradiction, request: Request, solutions: S
     :determinant_beyond_limit =>
       determinant is some(asked) and rows >= 1 and not meets_hadamard(asked, rows, max_entry)
     :eigenvalues_beyond_limit => eigenvalues is some(values) and not meets_schur(values, max_entry)
+    :solution_against_no_solution => chosen is not none and solutions == :no_solution
+    :solution_against_size => chosen is some(values) and values.size != columns
+    :solution_beyond_limit => chosen is some(values)
+      and any value in values { value < -max_entry or value > max_entry }
 
     // Each of the rest blames the property that rules out the last rank.
     :rank_out_of_range => request.rank is not none and not allows_a_rank(up_to_rank(request), none)
