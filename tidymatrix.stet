@@ -11,12 +11,14 @@ import ./src/algebra/solutions { has_solutions }
 import ./src/algebra/steps { left_part }
 import ./src/answer
 import ./src/audit { audited_problem, audited_system }
+import ./src/chosen { scramble_for }
 import ./src/dice { Dice }
 import ./src/draft { Draft }
 import ./src/giveaway { has_bare_column }
 import ./src/matrix
 import ./src/meaning {
-  answer_holds, has_no_giveaways, has_nonzero_right_side, has_size, is_simple_start, solves,
+  answer_holds, has_no_giveaways, has_nonzero_right_side, has_size, is_all_zeros, is_simple_start,
+  solves,
 }
 import ./src/plan { Plan }
 import ./src/problem
@@ -123,12 +125,14 @@ pub fn draw_matrix(wanted: Request, seed: Int, max_attempts: Size = default_atte
   audited_problem(search(plan, seed, max_attempts), wanted, plan)
 }
 
-// Draws a system whose coefficients meet the request, and which has that many solutions.
+// Draws a system whose coefficients meet the request, and which has that many solutions. If you
+// give a `solution`, with a number for each unknown, the system comes with that one.
 pub fn draw_system(
   wanted: Request,
   solutions: Solutions,
   seed: Int,
   max_attempts: Size = default_attempts,
+  solution: Vector? = none,
 ) -> System fails Contradiction | NotFound {
   claim if succeeds { has_size(result.augmented, wanted.rows, wanted.columns + 1) }
   claim if succeeds { has_properties(result.augmented, result.answer, wanted) }
@@ -150,19 +154,26 @@ pub fn draw_system(
     answer_holds(result.augmented, result.answer, wanted.columns, wanted.max_entry)
   }
 
-  claim if succeeds and result.answer.rank > 0 { has_nonzero_right_side(result.augmented) }
+  claim if succeeds and result.answer.rank > 0 and not is_all_zeros(solution) {
+    has_nonzero_right_side(result.augmented)
+  }
+
   claim if succeeds { has_solutions(result.augmented, solutions) }
   claim if succeeds { (result.solution is none) == (solutions == :no_solution) }
-  claim if succeeds and result.solution is some(solution) {
-    solves(result.augmented, solution, wanted.max_entry)
+  claim if succeeds and result.solution is some(found) {
+    solves(result.augmented, found, wanted.max_entry)
+  }
+
+  claim if succeeds and solution is some(given) {
+    result.solution == given and solves(result.augmented, given, wanted.max_entry)
   }
 
   claim if every rank: Int { not allows_rank(wanted, solutions, rank) } { fails Contradiction }
-  claim (fails Contradiction) == not is_consistent(wanted, solutions, none)
-  claim if fails Contradiction(reason) { is_true_reason(reason, wanted, solutions, none) }
+  claim (fails Contradiction) == not is_consistent(wanted, solutions, solution)
+  claim if fails Contradiction(reason) { is_true_reason(reason, wanted, solutions, solution) }
   claim if fails Contradiction(_) { random.new never called }
 
-  plan = Plan.of(wanted, solutions)
+  plan = Plan.of(wanted, solutions, solution)
   audited_system(search(plan, seed, max_attempts), wanted, solutions, plan)
 }
 
@@ -241,7 +252,12 @@ fn search(plan: Plan, seed: Int, max_attempts: Size) -> Draft fails NotFound {
 
     var dice = Dice.new(random.new(rng.next()), plan.max_entry, attempt)
     form = SimpleForm.draw(plan, edit dice) else continue
-    draft = scramble(plan, form, edit rng) else continue
+    scrambled = match plan.chosen {
+      some(values) => scramble_for(values, plan, form, edit rng)
+      none => scramble(plan, form, edit rng)
+    }
+
+    draft = scrambled else continue
     if plan.eigenvalues is none or not has_bare_column(draft.matrix.rows) { return draft }
     second_best = draft
   }

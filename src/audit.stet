@@ -6,7 +6,8 @@ import ./draft { Draft }
 import ./giveaway { is_free_of_giveaways }
 import ./matrix { Matrix, are_within }
 import ./meaning {
-  answer_holds, dot, has_no_giveaways, has_nonzero_right_side, has_size, solves, stretches,
+  answer_holds, dot, has_no_giveaways, has_nonzero_right_side, has_size, is_all_zeros, solves,
+  stretches,
 }
 import ./origin { has_simple_start }
 import ./plan { Plan }
@@ -73,7 +74,10 @@ pub fn audited_system(draft: Draft, wanted: Request, count: Solutions, plan: Pla
     wanted,
     plan,
   )
-  claim result.answer.rank == 0 or has_nonzero_right_side(result.augmented)
+  claim plan.chosen is none or result.solution == plan.chosen
+  claim result.answer.rank == 0
+    or is_all_zeros(plan.chosen)
+    or has_nonzero_right_side(result.augmented)
   claim has_solutions(result.augmented, count)
     and (result.solution is none) == (count == :no_solution)
   claim if result.solution is some(solution) {
@@ -81,11 +85,17 @@ pub fn audited_system(draft: Draft, wanted: Request, count: Solutions, plan: Pla
   }
 
   problem = audited_problem(draft, wanted, plan)
-  if problem.answer.rank != 0 and problem.matrix.rows.all(row => row[wanted.columns] == 0) {
-    panic("a right side is only zeros at rank 0")
+  forces_zeros =
+    problem.answer.rank == 0 or (plan.chosen is some(values) and values.all(value => value == 0))
+  if not forces_zeros and problem.matrix.rows.all(row => row[wanted.columns] == 0) {
+    panic("a right side is only zeros at rank 0, or for a chosen solution of zeros")
   }
 
   solution = draft.solution()
+  if plan.chosen is not none and solution != plan.chosen {
+    panic("scrambling ends at the solution that was chosen")
+  }
+
   if solution is some(found) and not is_solution(problem.matrix, found, wanted.max_entry) {
     panic("scrambling keeps the solution true, and within the limit")
   }

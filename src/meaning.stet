@@ -34,6 +34,11 @@ pub spec fn has_nonzero_right_side(augmented: Matrix) -> Bool {
   any row in 0..augmented.rows.size { entry_at(augmented, row, augmented.width - 1) != 0 }
 }
 
+// A solution was chosen, and it sets every unknown to 0.
+pub spec fn is_all_zeros(chosen: Vector?) -> Bool {
+  chosen is some(values) and every value in values { value == 0 }
+}
+
 pub spec fn stretches(matrix: Matrix, vector: [Int], factor: Int) -> Bool {
   vector.size == matrix.rows.size
     and every at, row in matrix.rows { dot(row, vector) == factor * vector[at] }

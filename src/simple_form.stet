@@ -10,10 +10,23 @@ import ./spectrum { product_of, spectrum_of }
 // A system's matrix has the right side as its last column, which the answer leaves out.
 pub data SimpleForm { matrix: Matrix, answer: Answer, solution: Vector? = none }
 
-// Returns none if the form that it drew needs a number that's too large for an Int.
+// Returns none if the form that it drew needs a number that's too large for an Int. The right side
+// for a chosen solution is left for `scramble_for` to add.
 pub fn SimpleForm.draw(plan: Plan, edit dice: Dice) -> SimpleForm? {
   form = try left_side(plan, edit dice)
-  if plan.solutions is none { form } else { with_right_side(form, plan, edit dice) }
+  if plan.solutions is none or plan.chosen is not none { return form }
+  with_right_side(form, plan, edit dice)
+}
+
+// Adds the right side that a solution gives. Returns none if that's too large for an Int.
+pub fn SimpleForm.solved_by(self, solution: Vector) -> SimpleForm? {
+  var matrix = Matrix.zeros(@matrix.rows.size, @matrix.width + 1)
+  for row, entries in @matrix.rows {
+    for column, entry in entries { matrix.set(row, column, entry) }
+    matrix.set(row, @matrix.width, try Int.of(try checked_dot(entries, solution)))
+  }
+
+  SimpleForm { matrix, answer: @answer, solution }
 }
 
 // Picks a solution, and works the right side out from it. Returns none if that won't do.
@@ -22,21 +35,17 @@ fn with_right_side(form: SimpleForm, plan: Plan, edit dice: Dice) -> SimpleForm?
   // times an eigenvector, which is past a limit of 9 as soon as the rows differ.
   uses_free = dice.is_unusual and plan.eigenvalues is not none
   solution = if uses_free { dice.vector(plan.columns) } else { on_pivots(form.matrix, edit dice) }
-  var matrix = Matrix.zeros(plan.rows, plan.columns + 1)
-  for row, entries in form.matrix.rows {
-    for column, entry in entries { matrix.set(row, column, entry) }
-    matrix.set(row, plan.columns, try Int.of(try checked_dot(entries, solution)))
-  }
-
+  var solved = try form.solved_by(solution)
   if plan.solutions == :no_solution {
     // The rank is below the number of rows, so the last equation reads 0 = 0 until this spoils it.
-    matrix.set(plan.rows - 1, plan.columns, dice.nonzero())
-    return SimpleForm { matrix, answer: form.answer }
+    solved.matrix.set(plan.rows - 1, plan.columns, dice.nonzero())
+    solved.solution = none
+    return solved
   }
 
   // Free unknowns can cancel the rest, and a right side of zeros gives a solution away.
-  if uses_free and matrix.column(plan.columns).all(entry => entry == 0) { return none }
-  SimpleForm { matrix, answer: form.answer, solution }
+  if uses_free and solved.matrix.column(plan.columns).all(entry => entry == 0) { return none }
+  solved
 }
 
 // Draws a vector that's 0 outside the pivots' columns. Those are independent, so above rank 0 the

@@ -36,7 +36,7 @@ fn check_system_agrees(system: System) {
 }
 
 // A null vector meets the formulas with their constants left out.
-fn check_formulas(unknowns: [Unknown], values: [Int], constants: Int) {
+pub fn check_formulas(unknowns: [Unknown], values: [Int], constants: Int) {
   for column, unknown in unknowns {
     :fixed(formula) = unknown else continue
     var right = formula.constant.mul_int(constants)

@@ -12,12 +12,18 @@ pub fn check_problem(request: Request, problem: Problem) {
   expect problem.simple_form.apply(problem.steps) == problem.matrix
 }
 
-pub fn check_system(request: Request, solutions: Solutions, system: System) {
+pub fn check_system(
+  request: Request,
+  solutions: Solutions,
+  system: System,
+  chosen: Vector? = none,
+) {
   rows = system.coefficients().rows
   right_side = system.right_side()
   check_matrix(request, rows, system.answer)
   expect right_side.all(entry => -request.max_entry <= entry <= request.max_entry)
-  expect system.answer.rank == 0 or right_side.any(entry => entry != 0)
+  is_zeros_chosen = chosen == List.filled(request.columns, 0)
+  expect system.answer.rank == 0 or is_zeros_chosen or right_side.any(entry => entry != 0)
   for at, row in rows { expect system.augmented.rows[at] == row + [right_side[at]] }
   form = system.simple_form.rows.map(row => copy row[..request.columns])
   check_origin(request, form, system.steps, rows, system.answer)
@@ -26,9 +32,13 @@ pub fn check_system(request: Request, solutions: Solutions, system: System) {
 
   expect solutions_of(rows, system.augmented.rows) == solutions
   expect (system.solution is none) == (solutions == :no_solution)
+  expect chosen is none or system.solution == chosen
   if system.solution is some(solution) {
     check_vectors(request, [solution])
-    if request.eigenvalues is none { expect solution[system.answer.rank..].all(free => free == 0) }
+    if request.eigenvalues is none and chosen is none {
+      expect solution[system.answer.rank..].all(free => free == 0)
+    }
+
     expect oracle.product(rows, solution) == right_side.map(entry => Integer.from_int(entry))
   }
 }

@@ -1,0 +1,34 @@
+// Scrambles a form into a system that has the solution that the caller chose.
+import random { Rng }
+import ./draft { Draft }
+import ./matrix { Matrix, Vector }
+import ./plan { Plan }
+import ./scramble { scramble }
+import ./simple_form { SimpleForm }
+
+// The form has no right side yet. Returns none if it won't do, though another might.
+pub fn scramble_for(chosen: Vector, plan: Plan, form: SimpleForm, edit rng: Rng) -> Draft? {
+  // Steps on rows alone keep a solution as it is.
+  if plan.eigenvalues is none { return scramble(plan, try start_for(chosen, form), edit rng) }
+
+  // Steps on columns change it, so those are found first. The form then gets the solution that
+  // they turn into the chosen one, and they're taken again.
+  coefficients = try scramble(plan, form, edit rng)
+  row_steps = coefficients.steps.filter(step => step is :rows(_))
+  column = Matrix.of(chosen.map(value => [value])) else panic("a system has unknowns")
+  first = column.undo(row_steps) catch _ { return none }
+  var draft = Draft.new(try start_for(first.column(0), form), plan.max_entry)
+  is_repeated = row_steps.all(step => step is :rows(operation) and draft.make_move(operation))
+  if is_repeated and draft.is_within_limit() { draft } else { none }
+}
+
+// A right side of zeros gives a solution away, so only the rank or the solution may force one.
+fn start_for(solution: Vector, form: SimpleForm) -> SimpleForm? {
+  start = try form.solved_by(solution)
+  is_forced = form.answer.rank == 0 or solution.all(value => value == 0)
+  if is_forced or start.matrix.column(solution.size).any(entry => entry != 0) {
+    start
+  } else {
+    none
+  }
+}

@@ -1,0 +1,90 @@
+// Systems that are drawn for a solution that the caller chose.
+import tidymatrix { Request, Solutions, System, Vector, draw_system, work_system }
+import ./agreement { check_formulas }
+import ./rules { check_system }
+
+const two = Request { rows: 2, columns: 2, max_entry: 9 }
+const three = Request { rows: 3, columns: 3, max_entry: 9 }
+
+fn drawn(request: Request, solutions: Solutions, solution: Vector, seed: Int) -> System {
+  system = draw_system(request, solutions, seed, solution: solution)
+  check_system(request, solutions, system, chosen: solution)
+  system
+}
+
+test "each seed gives its own equations for the same solution" {
+  var different = Set<List<Vector>>()
+  for seed in 1..=100 {
+    system = drawn(three, :exactly_one, [2, -1, 3], seed)
+    expect "{work_system(system.augmented).outcome}" == "x1 = 2\nx2 = -1\nx3 = 3"
+    different.add(system.augmented.rows)
+  }
+
+  expect different.size >= 90
+  expect drawn(three, :exactly_one, [2, -1, 3], 1) == drawn(three, :exactly_one, [2, -1, 3], 1)
+}
+
+test "a solution can be chosen along with a determinant" {
+  _ = drawn(Request { ..two, determinant: 5 }, :exactly_one, [1, 2], seed: each(1..=20))
+}
+
+test "a solution can be chosen along with eigenvalues" {
+  _ = drawn(Request { ..two, eigenvalues: [2, 5] }, :exactly_one, [1, 2], seed: each(1..=20))
+}
+
+test "one of infinitely many solutions can be chosen, with free unknowns that aren't 0" {
+  request = Request { ..three, columns: 4, rank: 2 }
+  system = drawn(request, :infinitely_many, [1, -2, 3, 1], seed: each(1..=20))
+  expect system.answer.null_space.size == 2
+  :solved(unknowns) = work_system(system.augmented).outcome else panic("it has solutions")
+  expect unknowns.size == 4 and unknowns.count(unknown => unknown is :free) == 2
+  check_formulas(unknowns, [1, -2, 3, 1], constants: 1)
+}
+
+test "a chosen solution meets more equations than there are unknowns" {
+  _ = drawn(Request { ..three, rows: 4 }, :exactly_one, [0, 4, -1], seed: each(1..=20))
+}
+
+test "a list of the wrong length is refused" {
+  solution: Vector = each([2, -1], [2, -1, 3, 1], [])
+  expect draw_system(three, :exactly_one, seed: 1, solution: solution) fails :solution_against_size
+  tall = Request { ..three, rows: 4 }
+  expect draw_system(tall, :exactly_one, seed: 1, solution: [
+    1, 2, 3, 4,
+  ]) fails :solution_against_size
+}
+
+test "a list is refused for a system that's to have no solution" {
+  expect draw_system(three, :no_solution, seed: 1, solution: [
+    2, -1, 3,
+  ]) fails :solution_against_no_solution
+}
+
+test "a list that's beyond the limit is refused, until the limit is raised" {
+  expect draw_system(two, :exactly_one, seed: 1, solution: [12, 34]) fails :solution_beyond_limit
+  _ = drawn(Request { ..two, max_entry: 34 }, :exactly_one, [12, 34], seed: 1)
+}
+
+test "with no list, a seed draws what it always has" {
+  system = draw_system(Request { ..three, determinant: 5 }, :exactly_one, seed: 1)
+  expect system.augmented.rows == [[0, 5, -1, 4], [-5, 8, 2, 0], [-5, 4, 3, -3]]
+  expect system.solution == [2, 1, 1]
+}
+
+test "a solution of zeros is drawn, with the right side that it forces" {
+  (request, solutions) = each(
+    (three, Solutions.exactly_one),
+    (three, Solutions.infinitely_many),
+    (Request { ..three, eigenvalues: [1, 2, 4] }, Solutions.exactly_one),
+  )
+  expect drawn(request, solutions, [0, 0, 0], seed: 1).right_side() == [0, 0, 0]
+}
+
+test "any other solution is kept out of the null space, unless the rank is 0" {
+  request = each(two, Request { ..two, eigenvalues: [0, 1] })
+  for seed in 0..50 {
+    expect drawn(request, :infinitely_many, [1, 1], seed).right_side() != [0, 0]
+  }
+
+  expect drawn(Request { ..two, rank: 0 }, :infinitely_many, [1, 1], 1).right_side() == [0, 0]
+}
