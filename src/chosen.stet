@@ -3,7 +3,7 @@ import random { Rng }
 import ./draft { Draft }
 import ./matrix { Matrix, Vector }
 import ./plan { Plan }
-import ./scramble { scramble }
+import ./scramble { scramble, scramble_toward }
 import ./simple_form { SimpleForm }
 
 // The form has no right side yet. Returns none if it won't do, though another might.
@@ -13,13 +13,13 @@ pub fn scramble_for(chosen: Vector, plan: Plan, form: SimpleForm, edit rng: Rng)
 
   // Steps on columns change it, so those are found first. The form then gets the solution that
   // they turn into the chosen one, and they're taken again.
-  coefficients = try scramble(plan, form, edit rng)
+  coefficients = try scramble_toward(chosen, plan, form, edit rng)
   row_steps = coefficients.steps.filter(step => step is :rows(_))
   column = Matrix.of(chosen.map(value => [value])) else panic("a system has unknowns")
   first = column.undo(row_steps) catch _ { return none }
   var draft = Draft.new(try start_for(first.column(0), form), plan.max_entry)
   is_repeated = row_steps.all(step => step is :rows(operation) and draft.make_move(operation))
-  if is_repeated and draft.is_within_limit() { draft } else { none }
+  if is_repeated { draft } else { none }
 }
 
 // A right side of zeros gives a solution away, so only the rank or the solution may force one.

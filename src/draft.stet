@@ -1,6 +1,6 @@
 // A matrix partway through its scrambling, along with the steps that led to it.
 import ./answer { Answer }
-import ./matrix { Matrix, Vector }
+import ./matrix { Matrix, Vector, checked_dot }
 import ./meaning { leads_to }
 import ./simple_form { SimpleForm }
 import ./step { Multiple, Operation, Step }
@@ -13,10 +13,12 @@ pub type Draft {
   // Column steps change the answer's vectors. If there will be any, this has a column for each
   // eigenvector, in the answer's order, and then one for the solution.
   carried: Matrix,
+  // A solution whose right side will be added after the last step. The limit covers that already.
+  awaited: Vector?,
 }
   claim leads_to(@form.matrix, @steps, @matrix)
 
-pub fn Draft.new(form: SimpleForm, max_entry: Int) -> Draft {
+pub fn Draft.new(form: SimpleForm, max_entry: Int, awaited: Vector? = none) -> Draft {
   var vectors = form.answer.eigenspaces.flat_map(space => space.vectors)
   if not vectors.is_empty() and form.solution is some(solution) { vectors.push(solution) }
   var carried = Matrix.zeros(form.matrix.rows.size, vectors.size)
@@ -24,13 +26,13 @@ pub fn Draft.new(form: SimpleForm, max_entry: Int) -> Draft {
     for row, entry in vector { carried.set(row, column, entry) }
   }
 
-  Draft { form, matrix: form.matrix, steps: [], max_entry, carried }
+  Draft { form, matrix: form.matrix, steps: [], max_entry, carried, awaited }
 }
 
 pub fn Draft.keeps_eigenvalues(self) -> Bool { @carried.width > 0 }
 
 pub fn Draft.is_within_limit(self) -> Bool {
-  @matrix.is_within(@max_entry) and @carried.is_within(@max_entry)
+  @matrix.is_within(@max_entry) and @carried.is_within(@max_entry) and @awaited_excess() == 0.0
 }
 
 // A move is a row step, followed by the column step that restores the eigenvalues if those matter.
@@ -111,7 +113,7 @@ fn take_back(edit matrix: Matrix, step: Step) {
 
 // Measures how far the entries that an addition changes are beyond the limit. It's 0 if none is.
 pub fn Draft.excess_around(self, target: Size, source: Size) -> F64 {
-  var sum = 0.0
+  var sum = @awaited_excess()
   for entry in @matrix.rows[target] { sum += @excess(entry) }
   if @keeps_eigenvalues() {
     for entry in @carried.rows[target] { sum += @excess(entry) }
@@ -123,4 +125,15 @@ pub fn Draft.excess_around(self, target: Size, source: Size) -> F64 {
   sum
 }
 
-fn Draft.excess(self, entry: Int) -> F64 { F64(max(i128(entry).abs() - @max_entry, 0)).powi(2) }
+// Any move can change every entry of the awaited right side, so this measures all of them.
+fn Draft.awaited_excess(self) -> F64 {
+  solution = @awaited else return 0.0
+  var sum = 0.0
+  for row in @matrix.rows {
+    sum += @excess(checked_dot(row, solution) else return F64.infinity())
+  }
+
+  sum
+}
+
+fn Draft.excess(self, entry: i128) -> F64 { F64(max(entry.abs() - @max_entry, 0)).powi(2) }

@@ -2,7 +2,7 @@ import big { Integer }
 import ./answer { Eigenspace }
 import ./matrix { matrix_of }
 
-fn diagonal(first: Int, second: Int, max_entry: Int) -> Draft {
+fn diagonal(first: Int, second: Int, max_entry: Int, awaited: Vector? = none) -> Draft {
   eigenspaces: List<Eigenspace> = [
     Eigenspace { value: first, multiplicity: 1, vectors: [[1, 0]] },
     Eigenspace { value: second, multiplicity: 1, vectors: [[0, 1]] },
@@ -10,7 +10,7 @@ fn diagonal(first: Int, second: Int, max_entry: Int) -> Draft {
 
   determinant = Integer.from_int(first).mul_int(second)
   answer = Answer { rank: 2, determinant, null_space: [], eigenspaces }
-  Draft.new(SimpleForm { matrix: matrix_of([[first, 0], [0, second]]), answer }, max_entry)
+  Draft.new(SimpleForm { matrix: matrix_of([[first, 0], [0, second]]), answer }, max_entry, awaited)
 }
 
 test "a move keeps the eigenvalues, and carries the eigenvectors along" {
@@ -31,4 +31,14 @@ test "a move that overflows halfway leaves no trace" {
   var draft = diagonal(Int.max_value(), 1, max_entry: 9)
   expect not draft.make_move(:add(0, 1, 2))
   expect draft == diagonal(Int.max_value(), 1, max_entry: 9)
+}
+
+test "the limit covers the right side of an awaited solution" {
+  expect not diagonal(2, 5, max_entry: 9, awaited: [1, 2]).is_within_limit()
+
+  // These moves give [[2, -3], [0, 5]] and [[2, 3], [0, 5]], with the right sides 5, 5 and 11, 5.
+  var draft = diagonal(2, 5, max_entry: 9, awaited: [4, 1])
+  expect draft.is_within_limit()
+  expect not draft.try_addition(0, 1, 1, (_, after) => after == 0.0)
+  expect draft.try_addition(0, 1, -1, (_, after) => after == 0.0)
 }

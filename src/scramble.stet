@@ -2,6 +2,7 @@
 import random { Rng }
 import ./draft { Draft }
 import ./giveaway { is_giveaway, is_multiple }
+import ./matrix { Vector }
 import ./plan { Plan }
 import ./simple_form { SimpleForm }
 import ./step { Operation }
@@ -21,6 +22,16 @@ pub fn scramble(plan: Plan, form: SimpleForm, edit rng: Rng) -> Draft? {
   is_hidden = shrink(edit draft, edit rng)
     and mix(edit draft, plan, edit rng)
     and shuffle(edit draft, plan, edit rng)
+  if is_hidden { draft } else { none }
+}
+
+// Does the same for coefficients alone, leaving room within the limit for the right side that a
+// solution will give them. Shuffling their columns would change that, so it comes first.
+pub fn scramble_toward(chosen: Vector, plan: Plan, form: SimpleForm, edit rng: Rng) -> Draft? {
+  var draft = Draft.new(form, plan.max_entry, awaited: chosen)
+  is_hidden = shuffle(edit draft, plan, edit rng)
+    and shrink(edit draft, edit rng)
+    and mix(edit draft, plan, edit rng)
   if is_hidden { draft } else { none }
 }
 

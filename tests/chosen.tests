@@ -88,3 +88,24 @@ test "any other solution is kept out of the null space, unless the rank is 0" {
 
   expect drawn(Request { ..two, rank: 0 }, :infinitely_many, [1, 1], 1).right_side() == [0, 0]
 }
+
+test "a long code can be the solution, along with eigenvalues" {
+  eigenvalues: List<Int> = [1, -2, 2, 3, 3, -3, -1, 1, 2, each(-2, 0)]
+  request = Request { rows: 10, columns: 10, max_entry: 9, eigenvalues }
+  solutions: Solutions = if eigenvalues.has(0) { :infinitely_many } else { :exactly_one }
+  for seed in 0..3 {
+    _ = drawn(request, solutions, [3, 1, 4, 1, 5, 9, 2, 6, 5, 3], seed)
+  }
+}
+
+test "every code of three digits can be the solution, at a limit of 9" {
+  (request, solutions) = each(
+    (three, Solutions.exactly_one),
+    (three, Solutions.infinitely_many),
+    (Request { ..three, determinant: 5 }, Solutions.exactly_one),
+    (Request { ..three, eigenvalues: [-1, 1, 2] }, Solutions.exactly_one),
+  )
+  for code in 0..1000 {
+    _ = drawn(request, solutions, [code / 100, code / 10 % 10, code % 10], code)
+  }
+}
