@@ -16,3 +16,12 @@ test "a 100 by 100 system can have a chosen rank" {
   request = Request { ..large, rank: 70 }
   check_system(request, solutions, draw_system(request, solutions, seed: 1))
 }
+
+test "a 100 by 100 system can have a chosen solution" {
+  set_time_limit(120s)
+  solution = List.filled_by(100, at => at * 7 % 19 - 9)
+  (rank, solutions) = each((100, Solutions.exactly_one), (70, Solutions.infinitely_many))
+  request = Request { ..large, rank }
+  system = draw_system(request, solutions, seed: 1, solution: solution)
+  check_system(request, solutions, system, solution)
+}

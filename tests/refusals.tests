@@ -1,9 +1,13 @@
 // A slow model of which requests contradict themselves, with none of the package's own helpers.
 import big { Integer }
-import tidymatrix { Contradiction, Request, Solutions }
+import tidymatrix { Contradiction, Request, Solutions, Vector }
 
 // Returns every reason that would be true of the request. It's sound if there are none.
-pub fn reasons_against(request: Request, solutions: Solutions?) -> List<Contradiction> {
+pub fn reasons_against(
+  request: Request,
+  solutions: Solutions?,
+  chosen: Vector?,
+) -> List<Contradiction> {
   Request { rows, columns, max_entry, rank, determinant, eigenvalues } = request
   var reasons = List<Contradiction>()
   if rows < 1 or columns < 1 { reasons.push(:size_below_one) }
@@ -19,7 +23,25 @@ pub fn reasons_against(request: Request, solutions: Solutions?) -> List<Contradi
   if eigenvalues is some(values) and values.size != rows { reasons.push(:eigenvalues_against_size) }
   if not reasons.is_empty() { return reasons }
 
-  reasons_about_rank(request, solutions) + reasons_about_values(request)
+  reasons_about_rank(request, solutions)
+    + reasons_about_values(request)
+    + reasons_about_chosen(request, solutions, chosen)
+}
+
+fn reasons_about_chosen(
+  request: Request,
+  solutions: Solutions?,
+  chosen: Vector?,
+) -> List<Contradiction> {
+  var reasons = List<Contradiction>()
+  values = chosen else return reasons
+  if solutions == :no_solution { reasons.push(:solution_against_no_solution) }
+  if values.size != request.columns { reasons.push(:solution_against_size) }
+  if values.any(value => i128(value).abs() > request.max_entry) {
+    reasons.push(:solution_beyond_limit)
+  }
+
+  reasons
 }
 
 // Tries each rank in turn, and blames the property that rules out the last of them.

@@ -37,6 +37,27 @@ test "a request that some system meets is never refused" (
   expect draw_system(request, solutions, seed: 0, max_attempts: 0) fails NotFound { .. }
 }
 
+test "a solution that some system has is never refused" (
+  height: Side,
+  width: Side,
+  entries: [[Small; 5]; 5],
+  numbers: [Small; 5],
+) {
+  solution = numbers[..width].map(number => Int(number))
+  rows: List<Vector> = entries[..height].map(row => row[..width].map(entry => Int(entry)))
+  right_side = oracle.product(rows, solution).map(sum => sum.to_int() else panic("it's small"))
+  augmented = List.filled_by(height, at => rows[at] + [right_side[at]])
+  max_entry = request_met_by(augmented + [solution + [0]]).max_entry
+  request = Request { ..request_met_by(rows), max_entry }
+  expect draw_system(
+    request,
+    solutions_of(rows, augmented),
+    seed: 0,
+    max_attempts: 0,
+    solution,
+  ) fails NotFound { .. }
+}
+
 test "the eigenvalues of a small 2 by 2 matrix are never refused" {
   (a, d) = (each(-3..=3), each(-3..=3))
   for b in -3..=3 {
@@ -137,13 +158,13 @@ test "matrices that reach the bounds on determinants and eigenvalues aren't refu
 
 // A contradictory request has to be refused, for a true reason. Any other has to give a problem
 // that keeps every rule, unless its limit is tight and the search gives up.
-fn check_outcome(request: Request, solutions: Solutions?, seed: Int) {
-  reasons = reasons_against(request, solutions)
-  max_attempts = if has_room(request) { default_attempts } else { 30 }
-  draw_and_check(request, solutions, seed, max_attempts) catch error {
+fn check_outcome(request: Request, solutions: Solutions?, seed: Int, chosen: Vector? = none) {
+  reasons = reasons_against(request, solutions, chosen)
+  max_attempts = if has_room(request, chosen) { default_attempts } else { 30 }
+  draw_and_check(request, solutions, seed, max_attempts, chosen) catch error {
     match error {
       Contradiction(reason) => expect reasons.has(reason)
-      NotFound(_) => expect reasons.is_empty() and not has_room(request)
+      NotFound(_) => expect reasons.is_empty() and not has_room(request, chosen)
     }
 
     return
@@ -152,18 +173,27 @@ fn check_outcome(request: Request, solutions: Solutions?, seed: Int) {
   expect reasons.is_empty()
 }
 
-fn draw_and_check(request: Request, solutions: Solutions?, seed: Int, max_attempts: Size) {
+fn draw_and_check(
+  request: Request,
+  solutions: Solutions?,
+  seed: Int,
+  max_attempts: Size,
+  chosen: Vector?,
+) {
   if solutions is some(count) {
-    check_system(request, count, draw_system(request, count, seed, max_attempts))
+    check_system(request, count, draw_system(request, count, seed, max_attempts, chosen), chosen)
   } else {
     check_problem(request, draw_matrix(request, seed, max_attempts))
   }
 }
 
-// Whether the limit is at least 9, and three times the determinant and each eigenvalue.
-fn has_room(request: Request) -> Bool {
+// Whether the limit is at least 9, and three times the determinant and each eigenvalue. A chosen
+// solution multiplies all that by the size of its largest number.
+fn has_room(request: Request, chosen: Vector?) -> Bool {
+  var largest: i128 = 1
+  for value in chosen else [] { largest = max(largest, i128(value).abs()) }
   sizes = (request.eigenvalues else []) + [request.determinant else 0, 3]
-  sizes.all(size => 3 * i128(size).abs() <= request.max_entry)
+  sizes.all(size => 3 * i128(size).abs() <= request.max_entry / largest)
 }
 
 fn check_whatever_is_drawn(request: Request, solutions: Solutions, seed: Int) {
@@ -227,12 +257,53 @@ test "every mix of small properties is drawn, or refused for a true reason" {
   determinants: List<Int?> = [none, 0, -2, 3]
   spectra: List<List<Int>?> = [none, [], [0], [-2], [0, 0], [1, -2], [0, 3, 0], [1, 1, 3]]
   counts: List<Solutions?> = [none, :exactly_one, :infinitely_many, :no_solution]
+  lists: List<Vector> = [[], [1], [0, 0], [-1, 1], [1, 0, -1], [1, 10, 1]]
   for rank in ranks {
     for determinant in determinants {
       for eigenvalues in spectra {
         request = Request { rows, columns, max_entry, rank, determinant, eigenvalues }
         for solutions in counts { check_outcome(request, solutions, seed: 1) }
+        for chosen in lists { check_with_each_count(request, chosen, seed: 1) }
       }
     }
   }
+}
+
+fn check_with_each_count(request: Request, chosen: Vector, seed: Int) {
+  for solutions in Solutions.all { check_outcome(request, solutions, seed, chosen) }
+}
+
+test "whatever is drawn for a small chosen solution keeps every rule" (
+  rows: Side,
+  columns: Side,
+  max_entry: Roomy,
+  determinant: Small,
+  values: [Small; 5],
+  numbers: [Small; 5],
+  seed: Int,
+) {
+  chosen = numbers[..columns].map(number => Int(number))
+  square = Request { rows: columns, columns, max_entry }
+  eigenvalues = values[..columns].map(value => Int(value))
+  check_with_each_count(Request { ..square, determinant }, chosen, seed)
+  for rank in 0..=columns {
+    check_with_each_count(Request { ..square, rows, rank }, chosen, seed)
+    check_with_each_count(Request { ..square, rank, eigenvalues }, chosen, seed)
+  }
+}
+
+test "a chosen solution of any size is drawn, refused or missed, and never overflows" (
+  rows: Side,
+  columns: Side,
+  max_entry: Int,
+  determinant: Int,
+  values: [Int; 5],
+  numbers: [Int; 5],
+  seed: Int,
+) {
+  chosen = copy numbers[..columns]
+  square = Request { rows: columns, columns, max_entry: each(max_entry, Int.max_value()) }
+  check_with_each_count(Request { ..square, rows }, chosen, seed)
+  check_with_each_count(Request { ..square, determinant }, chosen, seed)
+  check_with_each_count(Request { ..square, eigenvalues: copy values[..columns] }, chosen, seed)
 }
