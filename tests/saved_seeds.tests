@@ -1,0 +1,45 @@
+// A teacher who saved a seed has to get the same problem from it, with the same answer and steps.
+import codec
+import sha256 { sha256 }
+import tidymatrix { Request, Solutions, draw_matrix, draw_system }
+
+const three = Request { rows: 3, columns: 3, max_entry: 9 }
+
+const requests: List<Request> = [
+  three,
+  Request { ..three, columns: 5, rank: 2 },
+  Request { ..three, rows: 5, max_entry: 2 },
+  Request { ..three, rank: 0 },
+  Request { ..three, rank: 1 },
+  Request { ..three, determinant: 101 },
+  Request { ..three, eigenvalues: [9, -7, 4] },
+  Request { ..three, eigenvalues: [0, 3, -2] },
+  Request { ..three, rank: 1, eigenvalues: [0, 0, 5] },
+]
+
+fn all_that_is_drawn(request: Request, seed: Int) -> Text {
+  problem = draw_matrix(request, seed)
+  var text = "{problem.matrix} {problem.answer} {problem.simple_form} {problem.steps}\n"
+  for solutions in Solutions.all {
+    system = draw_system(request, solutions, seed) catch error {
+      text.add("{error}\n")
+      continue
+    }
+
+    text.add("{system} {system.solution else []} {system.answer} {system.simple_form}")
+    text.add(" {system.steps}\n")
+  }
+
+  text
+}
+
+// The digest is from the package as it was before a solution could be chosen.
+test "with no chosen solution, seeds draw what they always have" {
+  var text = ""
+  for request in requests {
+    for seed in 0..50 { text.add(all_that_is_drawn(request, seed)) }
+  }
+
+  expect codec.hex(sha256(text))
+    == "a10e6d1b27a3620ab52a09a1153c0dd18c0b10f573e47fcc906d3c4ab7339f01"
+}
