@@ -38,12 +38,37 @@ A `Request` has `rows`, `columns` and `max_entry`, which limits the size of ever
 
 `draw_matrix(request, seed)` returns a `Problem`. `draw_system(request, solutions, seed)` returns a `System` whose coefficients meet the request, where `solutions` is `:exactly_one`, `:infinitely_many` or `:no_solution`.
 
+### Choosing the solution
+Give `draw_system` a `solution`, with a whole number for each unknown, and each seed draws its own equations for it.
+
+```stet
+import local/tidymatrix { Request, draw_system }
+
+fn main() {
+  square = Request { rows: 3, columns: 3, max_entry: 9 }
+  for student in 1..=2 {
+    system = draw_system(square, :exactly_one, seed: student, solution: [2, -1, 3])
+    Console.print("{system}\n")
+  }
+}
+```
+```text
+6 x1 + 6 x2 + x3 = 9
+x1 - x3 = -1
+-5 x1 - 5 x2 - x3 = -8
+
+-x1 + x3 = 1
+2 x1 - x2 = 5
+x1 - x2 = 3
+```
+With `:infinitely_many`, yours is one of them. The request may still have a rank, a determinant or eigenvalues. `max_entry` covers your numbers and the right sides that they give, so raise it for large ones.
+
 ## What you get
 | Field | What it holds |
 |-|-|
 | `matrix`, in a Problem | The matrix. An entry is `matrix.rows[i][j]`. |
 | `augmented`, in a System | The coefficients and then the right side, which `coefficients()` and `right_side()` give apart |
-| `solution`, in a System | A whole-number solution, or none if there's no solution |
+| `solution`, in a System | A whole-number solution, which is yours if you chose one, or none if there's no solution |
 | `answer.rank` | The rank |
 | `answer.determinant` | A `big.Integer`, since eigenvalues can multiply past 64 bits, or none if the matrix isn't square |
 | `answer.null_space` | A basis of the null space. Add any mix of these to a solution to get the others. |
@@ -99,14 +124,15 @@ Each result prints. The first four have a `working`, with its `start` and its `s
 A working keeps every matrix, so it grows fast. A 30 by 30 system takes about 0.1 s and prints as 10 MB, and an 80 by 80 one prints as 1.5 GB. As data, a 100 by 100 system takes about 0.3 s and 140 MB, and the workings for 100 different eigenvalues take half a minute and 13 GB.
 
 ## Failures
-- **`Contradiction`** means that the request can't be met, and says why. An example is a nonzero determinant with deficient rank.
+- **`Contradiction`** means that the request can't be met, and says why. An example is a nonzero determinant with deficient rank. A chosen solution is refused with `:solution_against_size` if its length is wrong, `:solution_against_no_solution` if the system is to have none, and `:solution_beyond_limit` if it exceeds `max_entry`.
 - **`NotFound`** means that the search gave up, after `max_attempts` simple forms (an optional last argument, 2,000 by default). Either nothing within the limit is free of giveaways, or the search missed what is. A larger `max_entry` is the cure. The search is known to miss:
   - An eigenvalue that's near the limit or past it. At a limit of 9, a system with the eigenvalues 15 and 0 is missed on most seeds.
   - A determinant that's near the largest that the limit allows, most often in a system.
   - Many rows of a low rank, such as 100 by 10 at rank 2 with a limit of 9.
+  - A chosen solution whose right sides barely fit, most often at rank 1. At a limit of 9, a 2 by 2 system with infinitely many solutions is missed for [1, 6], and for [5, 5], where only right sides of 0 would fit.
 - **`WorkingError`** means that there's no working for what you gave: a system with no unknowns, the determinant or eigenvectors of a matrix that isn't square, or the eigenvalues of a problem that was drawn without them. It also refuses a problem that was changed, so that its simple form and steps no longer show its eigenvalues.
 
-A classroom problem usually takes under a millisecond, and a 100 by 100 one from milliseconds to seconds. Giving up is slower, and can take minutes at 30 rows or more, so lower `max_attempts` there. Large matrices come out with many zeros. No size is refused as too large, so put a ceiling on one that comes from outside.
+A classroom problem usually takes under a millisecond, and a 100 by 100 one from milliseconds to seconds. Giving up is slower, and can take minutes at 30 rows or more, so lower `max_attempts` there. So can a chosen solution along with eigenvalues, if the limit is tight: at 30 by 30 with one-digit numbers, it can take a minute at a limit of 9, and takes under a second at 99. Large matrices come out with many zeros. No size is refused as too large, so put a ceiling on one that comes from outside.
 
 ## What's proved, checked and tested
 ### Drawing
@@ -117,6 +143,7 @@ A classroom problem usually takes under a millisecond, and a 100 by 100 one from
   - No rank fits the shape, the rank, the determinant, the zero eigenvalues and the number of solutions all at once.
   - The eigenvalues don't multiply to the determinant.
   - The determinant is past Hadamard's bound for the limit, or the eigenvalues are past the bound on their sum or Schur's bound on their squares.
+  - Its chosen solution has the wrong length, has a number beyond the limit, or is for a system that's to have none.
 - The reason that's given is true. If no rank fits, it names the property that ruled out the last one, taking the rank, the determinant, the eigenvalues and the solutions in that order.
 - Every refusal comes before a random generator is made.
 - A system's `coefficients()` and `right_side()` are the two parts of `augmented`.
@@ -126,19 +153,20 @@ That no matrix could meet such a request is textbook linear algebra, which isn't
 **Checked on every call,** in exact arithmetic. It's proved that whatever is returned has all of these, since a problem that didn't pass would cause a panic.
 - The size, rank, determinant, eigenvalues and number of solutions are the ones that you asked for, and the answer's rank, determinant and multiplicities are the matrix's own.
 - The null space and each eigenspace are bases: their vectors belong there, are independent, and leave nothing out. Each requested eigenvalue has one eigenspace.
-- A system comes with a solution exactly when it has one, and that solution meets every equation.
+- A system comes with a solution exactly when it has one, and that solution meets every equation. If you chose one, it's that very list.
 - No entry of the problem, or of a vector in its answer, exceeds the limit.
 - Apart from a right side, the simple form is triangular. It has the eigenvalues on its diagonal if you asked for them. If you didn't, the steps are on rows alone, and the form is reduced unless it's invertible.
 - There are no giveaway rows but those that the rank or the shape forces, and the rank is below 2 only if the request allows no higher.
-- Above rank 0, a system's right side isn't all zeros.
+- Above rank 0, a system's right side isn't all zeros, unless you chose a solution of zeros.
 - With more than one row and a rank above 0, the problem isn't its own simple form.
 
 The checks read most of this off the simple form, and src/algebra proves that it carries over to the scrambled matrix. The proofs start from these definitions: the determinant is Laplace's expansion, the eigenvalues are the roots of the characteristic polynomial, the rank is the number of columns less the size of a basis of the null space, and solutions may be fractions.
 
 **Only tested:**
-- The search finds ordinary problems, up to 100 by 100, and doesn't panic. On generated requests up to 5 by 5, it has to succeed whenever the limit is at least 9 and three times the determinant and each eigenvalue. For limits up to 9, five seeds each find every determinant that a 2 by 2 without zeros can have.
+- The search finds ordinary problems, up to 100 by 100, and doesn't panic. On generated requests up to 5 by 5, it has to succeed whenever the limit is at least 9 and three times the determinant and each eigenvalue, all multiplied by the largest number in any chosen solution. For limits up to 9, five seeds each find every determinant that a 2 by 2 without zeros can have.
 - The other choices that a request leaves open, such as just which rank is taken when it's left out, and the other rules at the end of NOTES.md.
-- How matrices, systems and steps print, and that a seed repeats its problem.
+- How matrices, systems and steps print, that a seed repeats its problem, and that other seeds vary the equations for a chosen solution.
+- Without a chosen solution, seeds draw what they did before you could choose one, by a digest of nine requests on 50 seeds each.
 
 The tests also compare drawn problems with separate big-integer elimination, which shares nothing with those definitions.
 

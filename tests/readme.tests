@@ -23,3 +23,11 @@ test "the README's working prints what it shows" {
     "2 x1 = 3 - x2\nx2 is free",
   ]
 }
+
+test "the README's chosen solution draws what it shows" {
+  square = Request { rows: 3, columns: 3, max_entry: 9 }
+  first = draw_system(square, :exactly_one, seed: 1, solution: [2, -1, 3])
+  expect "{first}" == "6 x1 + 6 x2 + x3 = 9\nx1 - x3 = -1\n-5 x1 - 5 x2 - x3 = -8"
+  second = draw_system(square, :exactly_one, seed: 2, solution: [2, -1, 3])
+  expect "{second}" == "-x1 + x3 = 1\n2 x1 - x2 = 5\nx1 - x2 = 3"
+}
