@@ -98,6 +98,21 @@ test "workings agree with the answer on eigenvalues" (size: Side, values: [Small
   check_eigenvalues_agree(work_system_eigenvalues(system), system.coefficients(), system.answer)
 }
 
+test "workings agree with a system that was drawn for a chosen solution" (
+  size: Side,
+  values: [Small; 5],
+  numbers: [Small; 5],
+  seed: Int,
+) {
+  eigenvalues = values[..size].map(value => Int(value))
+  solution = numbers[..size].map(number => Int(number))
+  request = Request { rows: size, columns: size, max_entry: 60, eigenvalues }
+  solutions: Solutions = if eigenvalues.has(0) { :infinitely_many } else { :exactly_one }
+  system = draw_system(request, solutions, seed, solution: solution)
+  check_system_agrees(system)
+  check_eigenvalues_agree(work_system_eigenvalues(system), system.coefficients(), system.answer)
+}
+
 test "the working of a 30 by 30 system concludes with its own solution" {
   set_time_limit(120s)
   check_system_agrees(
