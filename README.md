@@ -138,34 +138,41 @@ A classroom problem usually takes under a millisecond, and a 100 by 100 one from
 ### Drawing
 **Proved,** for every call that returns or fails:
 - Undoing the recorded steps restores the simple form exactly, with no overflow on the way.
-- A request is refused exactly when one of these is true of it:
+- A request is refused with a `Contradiction` exactly when one of these is true of it:
   - Its size or its limit is below 1, it asks for the determinant or eigenvalues of a matrix that isn't square, or it has the wrong number of eigenvalues.
   - No rank fits the shape, the rank, the determinant, the zero eigenvalues and the number of solutions all at once.
   - The eigenvalues don't multiply to the determinant.
-  - The determinant is past Hadamard's bound for the limit, or the eigenvalues are past the bound on their sum or Schur's bound on their squares.
+  - The determinant or the eigenvalues are too large for the limit, by Hadamard's bound, Schur's bound or the largest sum that a diagonal can have.
   - Its chosen solution has the wrong length, has a number beyond the limit, or is for a system that's to have none.
-- The reason that's given is true. If no rank fits, it names the property that ruled out the last one, taking the rank, the determinant, the eigenvalues and the solutions in that order.
-- Every refusal comes before a random generator is made.
+- The reason that's given is true of the request. If several are, you get one of them.
+- Every refusal comes before anything is drawn.
 - A system's `coefficients()` and `right_side()` are the two parts of `augmented`.
 
-That no matrix could meet such a request is textbook linear algebra, which isn't proved here. It's tested on the properties of real matrices: every 3 by 3 one with entries from -1 to 1, generated ones up to 5 by 5, and ones that reach the bounds exactly.
+A request that isn't refused may still be impossible, as when a chosen solution's right sides can't fit the limit. It then ends in `NotFound`.
 
-**Checked on every call,** in exact arithmetic. It's proved that whatever is returned has all of these, since a problem that didn't pass would cause a panic.
+That no matrix could meet a refused request is textbook linear algebra, which isn't proved here. It's tested on the properties of real matrices: every 3 by 3 one with entries from -1 to 1, generated ones up to 5 by 5, and ones that reach the bounds exactly.
+
+**Checked on every call,** in exact arithmetic. A problem that failed a check would cause a panic. The checks are proved, so all of these are true of whatever is returned:
 - The size, rank, determinant, eigenvalues and number of solutions are the ones that you asked for, and the answer's rank, determinant and multiplicities are the matrix's own.
 - The null space and each eigenspace are bases: their vectors belong there, are independent, and leave nothing out. Each requested eigenvalue has one eigenspace.
 - A system comes with a solution exactly when it has one, and that solution meets every equation. If you chose one, it's that very list.
 - No entry of the problem, or of a vector in its answer, exceeds the limit.
 - Apart from a right side, the simple form is triangular. It has the eigenvalues on its diagonal if you asked for them. If you didn't, the steps are on rows alone, and the form is reduced unless it's invertible.
-- There are no giveaway rows but those that the rank or the shape forces, and the rank is below 2 only if the request allows no higher.
+- No row is all zeros, has just one nonzero entry or is a multiple of another, unless the rank or the shape forces that. At rank 1, rows can even be equal if the limit is less than twice the number of rows. Columns aren't checked, so one may show an eigenvalue.
+- The rank is below 2 only if the request allows no higher.
 - Above rank 0, a system's right side isn't all zeros, unless you chose a solution of zeros.
 - With more than one row and a rank above 0, the problem isn't its own simple form.
 
 The checks read most of this off the simple form, and src/algebra proves that it carries over to the scrambled matrix. The proofs start from these definitions: the determinant is Laplace's expansion, the eigenvalues are the roots of the characteristic polynomial, the rank is the number of columns less the size of a basis of the null space, and solutions may be fractions.
 
 **Only tested:**
-- The search finds ordinary problems, up to 100 by 100, and doesn't panic. On generated requests up to 5 by 5, it has to succeed whenever the limit is at least 9 and three times the determinant and each eigenvalue, all multiplied by the largest number in any chosen solution. For limits up to 9, five seeds each find every determinant that a 2 by 2 without zeros can have.
+- The search finds a problem, and doesn't panic. The tests cover:
+  - A few large requests: 100 by 100 without eigenvalues, 25 by 25 with them, and 10 by 10 with both eigenvalues and a chosen solution.
+  - Generated requests up to 5 by 5, which have to be found if the limit is roomy. That's at least 9, and at least three times the size of the determinant and of each eigenvalue that you ask for. For a chosen solution, multiply that by the size of its largest number.
+  - Every determinant that a 2 by 2 matrix without zeros can have, for limits up to 9, on five seeds each.
 - The other choices that a request leaves open, such as just which rank is taken when it's left out, and the other rules at the end of NOTES.md.
-- How matrices, systems and steps print, that a seed repeats its problem, and that other seeds vary the equations for a chosen solution.
+- How matrices, systems and steps print, and that a seed repeats its problem.
+- Other seeds vary the problem. For a chosen solution, that's tested on just one 3 by 3 request, without eigenvalues. With eigenvalues, a 2 by 2 system can be the same on nearly every seed (see REVIEWS.md), so compare a class's problems before you hand them out.
 - Without a chosen solution, seeds draw what they did before you could choose one, by a digest of nine requests on 50 seeds each.
 
 The tests also compare drawn problems with separate big-integer elimination, which shares nothing with those definitions.
@@ -176,7 +183,7 @@ The tests also compare drawn problems with separate big-integer elimination, whi
 - Each step, done exactly on the matrix before it, gives the matrix shown, and never gains or loses a solution, fractions included. That a division leaves no remainder is checked as it's done.
 - A system is refused exactly when it has no unknowns, and a determinant or eigenvectors exactly when the matrix isn't square. A problem whose answer has no eigenvalues is refused.
 
-**Checked on every call.** It's proved that whatever is returned has all of these, by the definitions above. A working that didn't pass would cause a panic.
+**Checked on every call,** in the same way and by the same definitions:
 - A reduction's rank is the matrix's own, its pivot columns are those that aren't a mix of earlier ones, and its vectors are a basis of the null space.
 - A system's solutions are just the values that meet its formulas, and each formula has only free unknowns on its right. If it's said to have no solution it has none, and the row that's named is the last matrix's topmost false one.
 - A determinant is the matrix's own. The diagonal is the last matrix's, and its product with the corrections gives the result.
