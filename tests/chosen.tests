@@ -109,3 +109,22 @@ test "every code of three digits can be the solution, at a limit of 9" {
     _ = drawn(request, solutions, [code / 100, code / 10 % 10, code % 10], code)
   }
 }
+
+test "a puzzle doesn't print its lock code as its right side" {
+  lock = Request { ..two, eigenvalues: [1, 4] }
+  (request, code): (Request, Vector) = each(
+    (lock, [2, 4]),
+    (Request { ..lock, max_entry: 99 }, [2, 4]),
+    (two, [2, 4]),
+    (Request { ..three, eigenvalues: [1, 2, 4] }, [2, -1, 3]),
+  )
+  for seed in 1..=100 {
+    expect drawn(request, :exactly_one, code, seed).right_side() != code
+  }
+}
+
+test "a right side may be a solution that's one number, or all zeros" {
+  one = Request { rows: 1, columns: 1, max_entry: 9, determinant: 1 }
+  expect drawn(one, :exactly_one, [3], seed: 1).augmented.rows == [[1, 3]]
+  expect drawn(two, :exactly_one, [0, 0], seed: 1).right_side() == [0, 0]
+}
