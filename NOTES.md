@@ -1,8 +1,7 @@
 # Notes
 
 ## Open questions about the spec
-- **May a chosen solution have an entry beyond the limit,** as the lock code 12, 34 has at a limit of 9? We refuse it as a contradiction, with a reason of its own, since rule 3 covers the answer's vectors. Raising the limit gets it drawn.
-- **May a chosen solution be all zeros?** We draw it, since such systems exist (rule 5), though every right side is then 0 and gives that solution away.
+None.
 
 ## Rules that must always hold
 1. The problem has exactly the size, rank, determinant, eigenvalues and number of solutions that I asked for.
@@ -15,6 +14,8 @@
 8. A working's conclusion is true of the matrix that I gave, so a drawn problem's working agrees with its answer on rank, determinant, solutions and eigenspaces.
 9. A system that's drawn for my solution comes with that very solution, and it meets every equation exactly.
 10. If I give no solution, every seed draws what it did before I could give one, as fast, with the same answer and recorded steps.
+11. A chosen solution with a number beyond my limit is refused, and one of zeros is drawn.
+12. A system's right side is never the solution that I chose, unless that's all zeros or has just one number. If nothing else fits, the search gives up.
 
 ## Other rules that a user would notice
 ### Drawing

@@ -168,6 +168,11 @@ pub fn draw_system(
     result.solution == given and solves(result.augmented, given, wanted.max_entry)
   }
 
+  // Nobody can copy the solution that was chosen off the page.
+  claim if succeeds and solution is some(given) and given.size > 1 and not is_all_zeros(given) {
+    result.right_side() != given
+  }
+
   claim if every rank: Int { not allows_rank(wanted, solutions, rank) } { fails Contradiction }
   claim (fails Contradiction) == not is_consistent(wanted, solutions, solution)
   claim if fails Contradiction(reason) { is_true_reason(reason, wanted, solutions, solution) }

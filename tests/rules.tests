@@ -24,6 +24,7 @@ pub fn check_system(
   expect right_side.all(entry => -request.max_entry <= entry <= request.max_entry)
   is_zeros_chosen = chosen == List.filled(request.columns, 0)
   expect system.answer.rank == 0 or is_zeros_chosen or right_side.any(entry => entry != 0)
+  expect is_zeros_chosen or request.columns == 1 or chosen != right_side
   for at, row in rows { expect system.augmented.rows[at] == row + [right_side[at]] }
   form = system.simple_form.rows.map(row => copy row[..request.columns])
   check_origin(request, form, system.steps, rows, system.answer)
