@@ -61,7 +61,7 @@ x1 - x3 = -1
 2 x1 - x2 = 5
 x1 - x2 = 3
 ```
-With `:infinitely_many`, yours is one of them. The request may still have a rank, a determinant or eigenvalues. `max_entry` covers your numbers and the right sides that they give, so raise it for large ones.
+With `:infinitely_many`, yours is one of them. The request may still have a rank, a determinant or eigenvalues. `max_entry` covers your numbers and the right sides that they give, so raise it for large ones. The right side is never your solution itself, unless that's all zeros or has just one number.
 
 ## What you get
 | Field | What it holds |
@@ -161,6 +161,7 @@ That no matrix could meet a refused request is textbook linear algebra, which is
 - No row is all zeros, has just one nonzero entry or is a multiple of another, unless the rank or the shape forces that. At rank 1, rows can even be equal if the limit is less than twice the number of rows. Columns aren't checked, so one may show an eigenvalue.
 - The rank is below 2 only if the request allows no higher.
 - Above rank 0, a system's right side isn't all zeros, unless you chose a solution of zeros.
+- A system's right side isn't the solution that you chose, unless that's all zeros or has just one number.
 - With more than one row and a rank above 0, the problem isn't its own simple form.
 
 The checks read most of this off the simple form, and src/algebra proves that it carries over to the scrambled matrix. The proofs start from these definitions: the determinant is Laplace's expansion, the eigenvalues are the roots of the characteristic polynomial, the rank is the number of columns less the size of a basis of the null space, and solutions may be fractions.

@@ -17,8 +17,8 @@ import ./src/draft { Draft }
 import ./src/giveaway { has_bare_column }
 import ./src/matrix
 import ./src/meaning {
-  answer_holds, has_no_giveaways, has_nonzero_right_side, has_size, is_all_zeros, is_simple_start,
-  solves,
+  answer_holds, has_no_giveaways, has_nonzero_right_side, has_right_side, has_size, is_all_zeros,
+  is_simple_start, solves,
 }
 import ./src/plan { Plan }
 import ./src/problem
@@ -170,7 +170,7 @@ pub fn draw_system(
 
   // Nobody can copy the solution that was chosen off the page.
   claim if succeeds and solution is some(given) and given.size > 1 and not is_all_zeros(given) {
-    result.right_side() != given
+    not has_right_side(result.augmented, given)
   }
 
   claim if every rank: Int { not allows_rank(wanted, solutions, rank) } { fails Contradiction }

@@ -3,11 +3,11 @@ import big { Integer }
 import ./algebra/solutions { has_solutions }
 import ./answer { Answer, Eigenspace }
 import ./draft { Draft }
-import ./giveaway { is_free_of_giveaways }
+import ./giveaway { is_free_of_giveaways, prints_solution }
 import ./matrix { Matrix, are_within }
 import ./meaning {
-  answer_holds, dot, has_no_giveaways, has_nonzero_right_side, has_size, is_all_zeros, solves,
-  stretches,
+  answer_holds, dot, has_no_giveaways, has_nonzero_right_side, has_right_side, has_size,
+  is_all_zeros, solves, stretches,
 }
 import ./origin { has_simple_start }
 import ./plan { Plan }
@@ -75,6 +75,10 @@ pub fn audited_system(draft: Draft, wanted: Request, count: Solutions, plan: Pla
     plan,
   )
   claim plan.chosen is none or result.solution == plan.chosen
+  claim if plan.chosen is some(given) and given.size > 1 and not is_all_zeros(given) {
+    not has_right_side(result.augmented, given)
+  }
+
   claim result.answer.rank == 0
     or is_all_zeros(plan.chosen)
     or has_nonzero_right_side(result.augmented)
@@ -105,7 +109,12 @@ pub fn audited_system(draft: Draft, wanted: Request, count: Solutions, plan: Pla
   }
 
   Problem { matrix, answer, simple_form, steps } = take problem
-  System { augmented: matrix, solution, answer, simple_form, steps }
+  system = System { augmented: matrix, solution, answer, simple_form, steps }
+  if plan.chosen is some(values) and prints_solution(system.right_side(), values) {
+    panic("a draft whose right side is the chosen solution is thrown away")
+  }
+
+  system
 }
 
 // The matrix and the answer's vectors are within the limit, and each vector does as the answer

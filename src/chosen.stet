@@ -1,6 +1,7 @@
 // Scrambles a form into a system that has the solution that the caller chose.
 import random { Rng }
 import ./draft { Draft }
+import ./giveaway { prints_solution }
 import ./matrix { Matrix, Vector }
 import ./plan { Plan }
 import ./scramble { scramble, scramble_toward }
@@ -8,16 +9,23 @@ import ./simple_form { SimpleForm }
 
 // The form has no right side yet. Returns none if it won't do, though another might.
 pub fn scramble_for(chosen: Vector, plan: Plan, form: SimpleForm, edit rng: Rng) -> Draft? {
-  // Steps on rows alone keep a solution as it is.
-  if plan.eigenvalues is none { return scramble(plan, try start_for(chosen, form), edit rng) }
+  draft = if plan.eigenvalues is none {
+    // Steps on rows alone keep a solution as it is.
+    try scramble(plan, try start_for(chosen, form), edit rng)
+  } else {
+    // Steps on columns change it, so those are found first.
+    try retaken_for(chosen, plan, try scramble_toward(chosen, plan, form, edit rng))
+  }
 
-  // Steps on columns change it, so those are found first. The form then gets the solution that
-  // they turn into the chosen one, and they're taken again.
-  coefficients = try scramble_toward(chosen, plan, form, edit rng)
+  if prints_solution(draft.matrix.column(plan.columns), chosen) { none } else { draft }
+}
+
+// Gives the form the solution that the steps turn into the chosen one, and takes them again.
+fn retaken_for(chosen: Vector, plan: Plan, coefficients: Draft) -> Draft? {
   row_steps = coefficients.steps.filter(step => step is :rows(_))
   column = Matrix.of(chosen.map(value => [value])) else panic("a system has unknowns")
   first = column.undo(row_steps) catch _ { return none }
-  var draft = Draft.new(try start_for(first.column(0), form), plan.max_entry)
+  var draft = Draft.new(try start_for(first.column(0), coefficients.form), plan.max_entry)
   is_repeated = row_steps.all(step => step is :rows(operation) and draft.make_move(operation))
   if is_repeated { draft } else { none }
 }

@@ -60,6 +60,12 @@ pub fn is_multiple(first: [Int], second: [Int]) -> Bool {
     and first.size.all_below(at => i128(first[at]) * second[lead] == i128(second[at]) * first[lead])
 }
 
+// Whether a student could copy the chosen solution from the right side. Zeros force that, and so
+// can a single number.
+pub fn prints_solution(right_side: [Int], chosen: [Int]) -> Bool {
+  right_side == chosen and chosen.size > 1 and chosen.any(value => value != 0)
+}
+
 // Whether a column is blank apart from its diagonal entry, which then has to be an eigenvalue.
 pub fn has_bare_column(rows: [Vector]) -> Bool {
   rows.size.any_below(column => rows.size.all_below(row => row == column or rows[row][column] == 0))

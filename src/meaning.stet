@@ -34,6 +34,11 @@ pub spec fn has_nonzero_right_side(augmented: Matrix) -> Bool {
   any row in 0..augmented.rows.size { entry_at(augmented, row, augmented.width - 1) != 0 }
 }
 
+pub spec fn has_right_side(augmented: Matrix, values: [Int]) -> Bool {
+  values.size == augmented.rows.size
+    and every row, value in values { entry_at(augmented, row, augmented.width - 1) == value }
+}
+
 // A solution was chosen, and it sets every unknown to 0.
 pub spec fn is_all_zeros(chosen: Vector?) -> Bool {
   chosen is some(values) and every value in values { value == 0 }
