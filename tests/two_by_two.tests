@@ -22,3 +22,17 @@ test "a class doesn't get the same equations" {
     each(([1, 5], [3, -1]), ([2, 5], [1, 3]), ([2, 5], [1, 2]), ([1, 4], [2, 4]))
   for _, count in tally(Request { ..two, eigenvalues }, :exactly_one, chosen) { expect count <= 40 }
 }
+
+test "a determinant is drawn when its right sides barely fit" {
+  _ = tally(Request { ..two, determinant: 12 }, :exactly_one, [5, 5])
+}
+
+test "infinitely many solutions are drawn when no pivot of 1 would fit" {
+  _ = tally(two, :infinitely_many, [1, 6])
+}
+
+test "the search gives up when only right sides of 0 would fit" {
+  for seed in 1..=100 {
+    expect draw_system(two, :infinitely_many, seed, solution: [5, 5]) fails NotFound { .. }
+  }
+}
