@@ -157,7 +157,7 @@ That no matrix could meet a refused request is textbook linear algebra, which is
 - The null space and each eigenspace are bases: their vectors belong there, are independent, and leave nothing out. Each requested eigenvalue has one eigenspace.
 - A system comes with a solution exactly when it has one, and that solution meets every equation. If you chose one, it's that very list.
 - No entry of the problem, or of a vector in its answer, exceeds the limit.
-- Apart from a right side, the simple form is triangular. It has the eigenvalues on its diagonal if you asked for them. If you didn't, the steps are on rows alone, and the form is reduced unless it's invertible.
+- Apart from a right side, the simple form is triangular. It has the eigenvalues on its diagonal if you asked for them. If you didn't, the steps are on rows alone, and the form is reduced unless it's invertible. Its pivots are then 1, unless you chose the solution.
 - No row is all zeros, has just one nonzero entry or is a multiple of another, unless the rank or the shape forces that. At rank 1, rows can even be equal if the limit is less than twice the number of rows. Columns aren't checked, so one may show an eigenvalue.
 - The rank is below 2 only if the request allows no higher.
 - Above rank 0, a system's right side isn't all zeros, unless you chose a solution of zeros.

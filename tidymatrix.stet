@@ -17,8 +17,8 @@ import ./src/draft { Draft }
 import ./src/giveaway { has_bare_column }
 import ./src/matrix
 import ./src/meaning {
-  answer_holds, has_no_giveaways, has_nonzero_right_side, has_right_side, has_size, is_all_zeros,
-  is_simple_start, solves,
+  answer_holds, has_no_giveaways, has_nonzero_right_side, has_right_side, has_size, has_unit_pivots,
+  is_all_zeros, is_simple_start, solves,
 }
 import ./src/plan { Plan }
 import ./src/problem
@@ -94,6 +94,10 @@ pub fn draw_matrix(wanted: Request, seed: Int, max_attempts: Size = default_atte
     is_simple_start(result.simple_form, result.steps, wanted, result.answer.rank)
   }
 
+  claim if succeeds {
+    has_unit_pivots(result.simple_form, wanted, result.answer.rank)
+  }
+
   claim if succeeds { is_high_enough(result.answer.rank, wanted, none) }
   claim if succeeds {
     has_no_giveaways(result.matrix.rows, wanted.columns, result.answer.rank, wanted.max_entry)
@@ -138,6 +142,10 @@ pub fn draw_system(
   claim if succeeds { has_properties(result.augmented, result.answer, wanted) }
   claim if succeeds {
     is_simple_start(result.simple_form, result.steps, wanted, result.answer.rank)
+  }
+
+  claim if succeeds and solution is none {
+    has_unit_pivots(result.simple_form, wanted, result.answer.rank)
   }
 
   claim if succeeds { is_high_enough(result.answer.rank, wanted, solutions) }

@@ -7,7 +7,7 @@ import ./giveaway { is_free_of_giveaways, prints_solution }
 import ./matrix { Matrix, are_within }
 import ./meaning {
   answer_holds, dot, has_no_giveaways, has_nonzero_right_side, has_right_side, has_size,
-  is_all_zeros, solves, stretches,
+  has_unit_pivots, is_all_zeros, solves, stretches,
 }
 import ./origin { has_simple_start }
 import ./plan { Plan }
@@ -20,6 +20,7 @@ spec fn is_audited(problem: Problem, wanted: Request, plan: Plan) -> Bool {
   Problem { matrix, answer, simple_form, .. } = problem
   has_size(matrix, wanted.rows, wanted.columns + Int(plan.solutions is not none))
     and is_sound_so_far(problem, wanted)
+    and (plan.chosen is not none or has_unit_pivots(simple_form, wanted, answer.rank))
     and has_properties(matrix, answer, wanted)
     and has_no_giveaways(matrix.rows, plan.columns, answer.rank, plan.max_entry)
     and (wanted.rows == 1 or answer.rank == 0 or matrix != simple_form)
@@ -42,7 +43,13 @@ pub fn audited_problem(draft: Draft, wanted: Request, plan: Plan) -> Problem {
     panic("a form is drawn at the size and the rank that were planned")
   }
 
-  if not has_simple_start(simple_form, steps, wanted, answer.rank) {
+  if not has_simple_start(
+    simple_form,
+    steps,
+    wanted,
+    answer.rank,
+    is_chosen: plan.chosen is not none,
+  ) {
     panic("a form is simple, and is scrambled by steps that keep its answer")
   }
 

@@ -116,14 +116,22 @@ pub spec fn is_triangular(form: Matrix, columns: Int) -> Bool {
   }
 }
 
-// The form is in reduced row echelon form, with its pivots in its first `rank` columns.
+// The form is in reduced row echelon form, with its pivots in its first `rank` columns, except that
+// they needn't be 1.
 pub spec fn is_reduced(form: Matrix, columns: Int, rank: Int) -> Bool {
   0 <= rank <= min(form.rows.size, columns) and every row in 0..form.rows.size {
     every column in 0..columns {
       entry = entry_at(form, row, column)
-      if row >= rank { entry == 0 } else { column >= rank or entry == Int(row == column) }
+      if row >= rank { entry == 0 } else { column >= rank or (entry != 0) == (row == column) }
     }
   }
+}
+
+// If the form has to be reduced, its pivots are 1.
+pub spec fn has_unit_pivots(form: Matrix, wanted: Request, rank: Int) -> Bool {
+  wanted.eigenvalues is not none
+    or rank == wanted.rows == wanted.columns
+    or every at in 0..rank { entry_at(form, at, at) == 1 }
 }
 
 pub spec fn diagonal(form: Matrix) -> [Int] {

@@ -2,14 +2,25 @@
 import ./algebra/eigenvalues { has_eigenvalues, pairs_keep_eigenvalues }
 import ./algebra/steps { follows_steps, left_part }
 import ./matrix { Matrix }
-import ./meaning { are_on_rows, are_paired, diagonal, is_reduced, is_simple_start, is_triangular }
+import ./meaning {
+  are_on_rows, are_paired, diagonal, has_unit_pivots, is_reduced, is_simple_start, is_triangular,
+}
 import ./request { Request }
 import ./step { Step }
 
-pub fn has_simple_start(form: Matrix, steps: [Step], wanted: Request, rank: Int) -> Bool {
+// With a chosen solution, a reduced form's pivots needn't be 1.
+pub fn has_simple_start(
+  form: Matrix,
+  steps: [Step],
+  wanted: Request,
+  rank: Int,
+  is_chosen: Bool = false,
+) -> Bool {
   claim if result {
     is_simple_start(form, steps, wanted, rank) and 1 <= wanted.columns <= form.width
   }
+
+  claim if result and not is_chosen { has_unit_pivots(form, wanted, rank) }
 
   Request { rows, columns, .. } = wanted
   if form.rows.size != rows or not (1 <= columns <= form.width) { return false }
@@ -20,8 +31,10 @@ pub fn has_simple_start(form: Matrix, steps: [Step], wanted: Request, rank: Int)
       and come_in_pairs(steps, rows)
   }
 
-  (rank == rows == columns or starts_with_identity(form, columns, rank))
-    and stay_on_rows(steps, rows)
+  if not stay_on_rows(steps, rows) { return false }
+  if rank == rows == columns { return true }
+  starts_with_diagonal(form, columns, rank)
+    and (is_chosen or rank.all_below(at => form.rows[at][at] == 1))
 }
 
 // Returns the matrix's eigenvalues, if the steps keep them and lead to it from a triangular form.
@@ -62,14 +75,14 @@ fn is_zero_below_diagonal(form: Matrix, columns: Size) -> Bool {
   form.rows.size.all_below(row => min(row, columns).all_below(at => form.rows[row][at] == 0))
 }
 
-// Whether the first `rank` columns are an identity matrix's, and the rows after those are zeros.
-fn starts_with_identity(form: Matrix, columns: Size, rank: Int) -> Bool {
+// Whether the first `rank` columns have just their pivots, and the rows after those are zeros.
+fn starts_with_diagonal(form: Matrix, columns: Size, rank: Int) -> Bool {
   require columns <= form.width
   claim if result { is_reduced(form, columns, rank) }
 
   0 <= rank <= min(form.rows.size, columns) and form.rows.size.all_below(row => {
     settled = if row < rank { rank } else { columns }
-    settled.all_below(at => form.rows[row][at] == Int(at == row and row < rank))
+    settled.all_below(at => (form.rows[row][at] != 0) == (at == row and row < rank))
   })
 }
 

@@ -22,6 +22,17 @@ test "any other form has to be reduced, apart from a right side" {
   expect not is_simple([[1, 4, 2], [0, 1, 3]], Request { ..square, columns: 3 }, rank: 2)
 }
 
+test "with a chosen solution, a pivot needn't be 1, but can't be 0" {
+  expect has_simple_start(matrix_of([[2, -1, -4], [0, 0, 0]]), [], square, rank: 1, is_chosen: true)
+  expect not has_simple_start(
+    matrix_of([[0, 1, 6], [0, 0, 0]]),
+    [],
+    square,
+    rank: 1,
+    is_chosen: true,
+  )
+}
+
 test "without eigenvalues, the steps have to be on rows" {
   expect is_simple([[2, 1], [0, 3]], square, rank: 2, [:rows(:swap(0, 1))])
   step = each(Step.columns(:swap(0, 1)), Step.rows(:add(0, 0, 1)))

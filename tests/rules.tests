@@ -27,7 +27,8 @@ pub fn check_system(
   expect is_zeros_chosen or request.columns == 1 or chosen != right_side
   for at, row in rows { expect system.augmented.rows[at] == row + [right_side[at]] }
   form = system.simple_form.rows.map(row => copy row[..request.columns])
-  check_origin(request, form, system.steps, rows, system.answer)
+  needs_unit_pivots = chosen is none or request.rows != 2 or request.columns != 2
+  check_origin(request, form, system.steps, rows, system.answer, needs_unit_pivots)
   expect system.augmented.undo(system.steps) == system.simple_form
   expect system.simple_form.apply(system.steps) == system.augmented
 
@@ -129,7 +130,14 @@ fn check_no_giveaways(request: Request, rows: [Vector], rank: Int) {
 }
 
 // The simple form really is simple, and the steps are of the kind that keeps its answer.
-fn check_origin(request: Request, form: [Vector], steps: [Step], rows: [Vector], answer: Answer) {
+fn check_origin(
+  request: Request,
+  form: [Vector],
+  steps: [Step],
+  rows: [Vector],
+  answer: Answer,
+  needs_unit_pivots: Bool = true,
+) {
   if request.eigenvalues is some(values) {
     check_triangular(form)
     expect List.filled_by(form.size, at => form[at][at]).sorted() == values.sorted()
@@ -140,6 +148,7 @@ fn check_origin(request: Request, form: [Vector], steps: [Step], rows: [Vector],
       if request.determinant is none { expect answer.determinant?.to_int() is some(-10..=10) }
     } else {
       check_reduced(form, rows, answer.rank)
+      if needs_unit_pivots { expect answer.rank.all_below(at => form[at][at] == 1) }
     }
   }
 
@@ -150,11 +159,11 @@ fn check_triangular(form: [Vector]) {
   for at, row in form { expect row[..at].all(entry => entry == 0) }
 }
 
-// The form starts with an identity matrix and ends in rows of zeros. Above rank 1, the problem has
+// The form starts with a diagonal matrix and ends in rows of zeros. Above rank 1, the problem has
 // none of its other rows.
 fn check_reduced(form: [Vector], rows: [Vector], rank: Int) {
   for at, pivot_row in form[..rank] {
-    expect pivot_row[..rank] == List.filled_by(rank, column => Int(column == at))
+    expect rank.all_below(column => (pivot_row[column] != 0) == (column == at))
     if rank > 1 {
       expect rows.all(row => oracle.rank_of([row, pivot_row]) == 2)
     }
