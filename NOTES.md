@@ -31,6 +31,7 @@ None.
 - The limit is a ceiling. Entries may go anywhere up to it, however generous it is, and needn't come near it. It has to be at least 1, even at rank 0.
 - Without eigenvalues, the pivots are in the first columns, and a solution that I didn't choose has its free unknowns at 0. With eigenvalues they may not be.
 - A chosen solution is the only one, or one of infinitely many, and its free unknowns needn't be 0. It's refused if the system is to have no solution, if it hasn't one number for each unknown, or if it's beyond the limit, each for a reason of its own.
+- A 2 by 2 system with a chosen solution and a limit up to 20 is drawn whenever some system meets these rules, in one attempt. If six or more do, none comes on more than 40 of the seeds 1 to 100. Its reduced simple form has a pivot other than 1 only if fewer than six have a pivot of 1.
 - A right side is all zeros only at rank 0, or for a chosen solution that's all zeros.
 - Above rank 1, no row of a reduced simple form is left in the problem.
 - A column that shows an eigenvalue, by being blank off the diagonal, is avoided but not ruled out.

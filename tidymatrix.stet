@@ -27,6 +27,7 @@ import ./src/request { allows_rank, is_consistent, is_high_enough, is_true_reaso
 import ./src/scramble { scramble }
 import ./src/simple_form { SimpleForm }
 import ./src/step
+import ./src/two_by_two { is_listable, pick_from_list }
 import ./src/working/big_matrix
 import ./src/working/characteristic { drawn_eigenvalues, worked_eigenvalues }
 import ./src/working/diagonal { worked_determinant }
@@ -259,6 +260,11 @@ const extra_attempts = 20
 // Draws simple forms until one of them can be hidden within the limit.
 fn search(plan: Plan, seed: Int, max_attempts: Size) -> Draft fails NotFound {
   var rng = random.new(seed), second_best: Draft? = none, extras_made = 0
+  if plan.chosen is some(values) and is_listable(plan) and max_attempts > 0 {
+    // One attempt settles it.
+    return pick_from_list(values, plan, edit rng) else fail NotFound { attempts: max_attempts }
+  }
+
   for attempt in 0..max_attempts {
     if second_best is not none { extras_made += 1 }
     if extras_made > extra_attempts { break }

@@ -6,6 +6,7 @@ import ./matrix { Matrix, Vector }
 import ./plan { Plan }
 import ./scramble { scramble, scramble_toward }
 import ./simple_form { SimpleForm }
+import ./step { Operation, Step }
 
 // The form has no right side yet. Returns none if it won't do, though another might.
 pub fn scramble_for(chosen: Vector, plan: Plan, form: SimpleForm, edit rng: Rng) -> Draft? {
@@ -13,21 +14,24 @@ pub fn scramble_for(chosen: Vector, plan: Plan, form: SimpleForm, edit rng: Rng)
     // Steps on rows alone keep a solution as it is.
     try scramble(plan, try start_for(chosen, form), edit rng)
   } else {
-    // Steps on columns change it, so those are found first.
-    try retaken_for(chosen, plan, try scramble_toward(chosen, plan, form, edit rng))
+    // Steps on columns change it, so those are found first, and then taken again.
+    steps = (try scramble_toward(chosen, plan, form, edit rng)).steps
+    moves = steps.filter_map(step => if step is :rows(move) { some(move) } else { none })
+    try draft_for(chosen, plan, form, moves)
   }
 
   if prints_solution(draft.matrix.column(plan.columns), chosen) { none } else { draft }
 }
 
-// Gives the form the solution that the steps turn into the chosen one, and takes them again.
-fn retaken_for(chosen: Vector, plan: Plan, coefficients: Draft) -> Draft? {
-  row_steps = coefficients.steps.filter(step => step is :rows(_))
-  column = Matrix.of(chosen.map(value => [value])) else panic("a system has unknowns")
-  first = column.undo(row_steps) catch _ { return none }
-  var draft = Draft.new(try start_for(first.column(0), coefficients.form), plan.max_entry)
-  is_repeated = row_steps.all(step => step is :rows(operation) and draft.make_move(operation))
-  if is_repeated { draft } else { none }
+// Gives the form the solution that these moves turn into the chosen one, and makes them.
+pub fn draft_for(chosen: Vector, plan: Plan, form: SimpleForm, moves: [Operation]) -> Draft? {
+  var first = Matrix.of(chosen.map(value => [value])) else panic("a system has unknowns")
+  if plan.eigenvalues is not none {
+    first = first.undo(moves.map(move => Step.rows(move))) catch _ { return none }
+  }
+
+  var draft = Draft.new(try start_for(first.column(0), form), plan.max_entry)
+  if moves.all(move => draft.make_move(move)) { draft } else { none }
 }
 
 // A right side of zeros gives a solution away, so only the rank or the solution may force one.

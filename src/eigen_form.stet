@@ -12,8 +12,12 @@ pub fn EigenForm.draw(spectrum: [Eigenvalue], edit dice: Dice) -> EigenForm? {
   // Zero goes last, so that a singular form ends with a row of zeros.
   var order = dice.shuffled(spectrum)
   order.sort_by(eigenvalue => eigenvalue.value == 0)
-  matrix = triangle(order, edit dice)
+  EigenForm.of(triangle(order, edit dice), order)
+}
 
+// Finds the eigenvectors of a triangular matrix that has a block for each eigenvalue, in this
+// order. Returns none if one is too large for an Int.
+pub fn EigenForm.of(take matrix: Matrix, order: [Eigenvalue]) -> EigenForm? {
   var eigenspaces = List<Eigenspace>(), start = 0
   for eigenvalue in order {
     Eigenvalue { value, multiplicity, vector_count } = eigenvalue

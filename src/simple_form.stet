@@ -63,7 +63,15 @@ fn left_side(plan: Plan, edit dice: Dice) -> SimpleForm? {
 }
 
 fn eigen_form(values: [Int], rank: Int, edit dice: Dice) -> SimpleForm? {
-  EigenForm { matrix, eigenspaces } = try EigenForm.draw(spectrum_of(values, rank), edit dice)
+  SimpleForm.with_eigenvalues(
+    try EigenForm.draw(spectrum_of(values, rank), edit dice),
+    values,
+    rank,
+  )
+}
+
+pub fn SimpleForm.with_eigenvalues(take form: EigenForm, values: [Int], rank: Int) -> SimpleForm {
+  EigenForm { matrix, eigenspaces } = take form
   null_space = eigenspaces.first_where(space => space.value == 0)?.vectors else []
   answer = Answer { rank, determinant: product_of(values), null_space, eigenspaces }
   SimpleForm { matrix, answer }

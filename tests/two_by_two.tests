@@ -37,6 +37,19 @@ test "the search gives up when only right sides of 0 would fit" {
   }
 }
 
+test "the search gives up when only the solution itself would fit as a right side" {
+  // [[8, -1, -1], [-7, 2, -7]] would print it.
+  request = Request { ..two, eigenvalues: [1, 9] }
+  expect draw_system(request, :exactly_one, seed: 1, solution: [-1, -7]) fails NotFound { .. }
+}
+
+test "a reduced form's pivot is 1 if enough systems have that" {
+  for seed in 1..=100 {
+    system = draw_system(two, :infinitely_many, seed, solution: [1, 2])
+    expect system.simple_form.rows[0][0] == 1
+  }
+}
+
 // Lists every system above rank 0 that meets the rules in NOTES.md, by trying all pairs of
 // equations.
 fn all_systems(request: Request, solutions: Solutions, chosen: Vector) -> List<List<Vector>> {
