@@ -25,3 +25,12 @@ test "a 100 by 100 system can have a chosen solution" {
   system = draw_system(request, solutions, seed: 1, solution: solution)
   check_system(request, solutions, system, solution)
 }
+
+test "a matrix or a system with many rows can have a determinant of many digits" {
+  twenty = Request { ..large, rows: 20, columns: 20 }
+  seed = each(1..=3)
+  request = Request { ..twenty, determinant: -1_000_000_000_039 }
+  check_problem(request, draw_matrix(request, seed))
+  longest = Request { ..twenty, determinant: 999_999_999_999_989 }
+  check_system(longest, :exactly_one, draw_system(longest, :exactly_one, seed))
+}

@@ -43,3 +43,12 @@ test "with no chosen solution, seeds draw what they always have" {
   expect codec.hex(sha256(text))
     == "a10e6d1b27a3620ab52a09a1153c0dd18c0b10f573e47fcc906d3c4ab7339f01"
 }
+
+test "a 2 by 2 system, and a large determinant with few rows, are what they've always been" {
+  request = Request { rows: 2, columns: 2, max_entry: 9, eigenvalues: [1, 5] }
+  system = draw_system(request, :exactly_one, seed: 7)
+  expect system.augmented.rows == [[9, 4, -3], [-8, -3, 6]] and system.solution == [-3, 6]
+
+  ten = Request { rows: 10, columns: 10, max_entry: 9, determinant: 1_000_000_007 }
+  expect draw_matrix(ten, seed: 1).matrix.rows[0] == [-3, -2, -8, 7, 5, -1, -4, 8, 4, -3]
+}
