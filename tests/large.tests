@@ -34,3 +34,22 @@ test "a matrix or a system with many rows can have a determinant of many digits"
   longest = Request { ..twenty, determinant: 999_999_999_999_989 }
   check_system(longest, :exactly_one, draw_system(longest, :exactly_one, seed))
 }
+
+type Rows = Int where 20 <= it <= 24
+type Roomy = Int where it >= 9
+type Long = Int where 1_000_000 <= it <= 1_000_000_000_000_000
+
+// The fewest rows have the least room. test/large_determinants.stet goes up to 100.
+test "any determinant of 7 to 15 digits is drawn, from 20 rows and a limit of 9" (
+  rows: Rows,
+  limit: Roomy?,
+  size: Long,
+  is_negative: Bool,
+  seed: Int,
+) {
+  set_time_limit(120s)
+  determinant = if is_negative { -size } else { size }
+  request = Request { rows, columns: rows, max_entry: limit else 9, determinant }
+  check_problem(request, draw_matrix(request, seed))
+  check_system(request, :exactly_one, draw_system(request, :exactly_one, seed))
+}

@@ -52,3 +52,20 @@ test "a 2 by 2 system, and a large determinant with few rows, are what they've a
   ten = Request { rows: 10, columns: 10, max_entry: 9, determinant: 1_000_000_007 }
   expect draw_matrix(ten, seed: 1).matrix.rows[0] == [-3, -2, -8, 7, 5, -1, -4, 8, 4, -3]
 }
+
+// The digest is from the package as it was before it drew long determinants in a way of their own.
+test "large requests that are just short of a long determinant draw what they always have" {
+  twenty = Request { rows: 20, columns: 20, max_entry: 99 }
+  var text = ""
+  for request in [
+    Request { ..twenty, determinant: 1_000_000 },
+    Request { ..twenty, determinant: -1_000_000 },
+    Request { ..twenty, rows: 19, columns: 19, determinant: 1_000_003 },
+    Request { ..twenty, determinant: 1_048_576 * 3, eigenvalues: List.filled(19, 2) + [6] },
+  ] {
+    for seed in 0..10 { text.add(all_that_is_drawn(request, seed)) }
+  }
+
+  expect codec.hex(sha256(text))
+    == "e26b24f6472fdebb6753779737f58f30089536dcee32758c1ee0098b9ed9c3fc"
+}
