@@ -13,7 +13,7 @@ None.
 7. Each step of a working, done exactly on the matrix before it, gives the matrix shown, and never gains or loses a solution.
 8. A working's conclusion is true of the matrix that I gave, so a drawn problem's working agrees with its answer on rank, determinant, solutions and eigenspaces.
 9. A system that's drawn for my solution comes with that very solution, and it meets every equation exactly.
-10. If I give no solution, every seed draws what it did before I could give one, as fast, with the same answer and recorded steps.
+10. If I give no solution, every seed draws what it did before I could give one, as fast, with the same answer and recorded steps. The one exception is a determinant beyond a million in size, with 20 rows or more and no eigenvalues.
 11. A chosen solution with a number beyond my limit is refused, and one of zeros is drawn.
 12. A system's right side is never the solution that I chose, unless that's all zeros or has just one number. If nothing else fits, the search gives up.
 
@@ -28,6 +28,7 @@ None.
 - A rank that's left out is the highest that the request allows. With eigenvalues that aren't all 0 it's the lowest, so that 0 has as many eigenvectors as it can, but it's below 2 only if it has to be.
 - A repeated eigenvalue has a full set of eigenvectors. If it's the only eigenvalue it has just one, since a full set would make the matrix a multiple of the identity. For 0, the rank decides.
 - A square matrix of full rank gets a determinant from -10 to 10, unless a determinant or eigenvalues were asked for.
+- With 20 to 100 rows and a limit of 9 or more, any determinant from a million to 10^15 in size is drawn within 10 seconds. That's for a matrix, or a system with exactly one solution, without eigenvalues or a chosen solution.
 - The limit is a ceiling. Entries may go anywhere up to it, however generous it is, and needn't come near it. It has to be at least 1, even at rank 0.
 - Without eigenvalues, the pivots are in the first columns, and a solution that I didn't choose has its free unknowns at 0. With eigenvalues they may not be.
 - A chosen solution is the only one, or one of infinitely many, and its free unknowns needn't be 0. It's refused if the system is to have no solution, if it hasn't one number for each unknown, or if it's beyond the limit, each for a reason of its own.

@@ -19,7 +19,8 @@ const most_wandering = 3
 // Returns none if this form couldn't be hidden within the limit, though another might be.
 pub fn scramble(plan: Plan, form: SimpleForm, edit rng: Rng) -> Draft? {
   var draft = Draft.new(form, plan.max_entry)
-  is_hidden = shrink(edit draft, edit rng)
+  is_hidden = form.opening.all(move => draft.make_move(move))
+    and shrink(edit draft, edit rng)
     and mix(edit draft, plan, edit rng)
     and shuffle(edit draft, plan, edit rng)
   if is_hidden { draft } else { none }

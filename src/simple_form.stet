@@ -1,14 +1,22 @@
 // Draws a matrix that's so simple that its answer can be read off.
 import big { Integer }
 import ./answer { Answer }
+import ./chain_form { chain_form }
 import ./dice { Dice }
 import ./eigen_form { EigenForm }
 import ./matrix { Matrix, Vector, checked_dot }
 import ./plan { Plan }
 import ./spectrum { product_of, spectrum_of }
+import ./step { Operation }
 
 // A system's matrix has the right side as its last column, which the answer leaves out.
-pub data SimpleForm { matrix: Matrix, answer: Answer, solution: Vector? = none }
+pub data SimpleForm {
+  matrix: Matrix,
+  answer: Answer,
+  solution: Vector? = none,
+  // Moves to make before any others, since the search wouldn't find them.
+  opening: List<Operation> = [],
+}
 
 // Returns none if the form that it drew needs a number that's too large for an Int. The right side
 // for a chosen solution is left for `scramble_for` to add.
@@ -26,7 +34,7 @@ pub fn SimpleForm.solved_by(self, solution: Vector) -> SimpleForm? {
     matrix.set(row, @matrix.width, try Int.of(try checked_dot(entries, solution)))
   }
 
-  SimpleForm { matrix, answer: @answer, solution }
+  SimpleForm { matrix, answer: @answer, solution, opening: @opening }
 }
 
 // Picks a solution, and works the right side out from it. Returns none if that won't do.
@@ -59,7 +67,8 @@ fn on_pivots(form: Matrix, edit dice: Dice) -> Vector {
 
 fn left_side(plan: Plan, edit dice: Dice) -> SimpleForm? {
   if plan.eigenvalues is some(values) { return eigen_form(values, plan.rank, edit dice) }
-  if plan.is_invertible() { hermite_form(plan, edit dice) } else { reduced_form(plan, edit dice) }
+  if not plan.is_invertible() { return reduced_form(plan, edit dice) }
+  chain_form(plan, edit dice) else hermite_form(plan, edit dice)
 }
 
 fn eigen_form(values: [Int], rank: Int, edit dice: Dice) -> SimpleForm? {

@@ -40,7 +40,7 @@ type Roomy = Int where it >= 9
 type Long = Int where 1_000_000 <= it <= 1_000_000_000_000_000
 
 // The fewest rows have the least room. test/large_determinants.stet goes up to 100.
-test "any determinant of 7 to 15 digits is drawn, from 20 rows and a limit of 9" (
+test "any determinant from a million to 10^15 is drawn, from 20 rows and a limit of 9" (
   rows: Rows,
   limit: Roomy?,
   size: Long,
@@ -52,4 +52,22 @@ test "any determinant of 7 to 15 digits is drawn, from 20 rows and a limit of 9"
   request = Request { rows, columns: rows, max_entry: limit else 9, determinant }
   check_problem(request, draw_matrix(request, seed))
   check_system(request, :exactly_one, draw_system(request, :exactly_one, seed))
+}
+
+test "the ends of Int's range don't overflow, with many rows" {
+  determinant = each(Int.min_value(), Int.max_value())
+  request = Request { rows: 20, columns: 20, max_entry: each(9, Int.max_value()), determinant }
+  check_problem(request, draw_matrix(request, seed: 1))
+  check_system(request, :exactly_one, draw_system(request, :exactly_one, seed: 1))
+}
+
+test "a solution can be chosen even if the determinant times its last number is past 64 bits" {
+  request = Request { rows: 20, columns: 20, max_entry: 999, determinant: 2.pow(62) }
+  solution = List.filled(20, 5)
+  check_system(
+    request,
+    :exactly_one,
+    draw_system(request, :exactly_one, seed: 1, solution: solution),
+    solution,
+  )
 }
