@@ -25,13 +25,15 @@ pub fn scramble_for(chosen: Vector, plan: Plan, form: SimpleForm, edit rng: Rng)
 
 // Gives the form the solution that these moves turn into the chosen one, and makes them.
 pub fn draft_for(chosen: Vector, plan: Plan, form: SimpleForm, moves: [Operation]) -> Draft? {
-  var first = Matrix.of(chosen.map(value => [value])) else panic("a system has unknowns")
-  if plan.eigenvalues is not none {
-    first = first.undo(moves.map(move => Step.rows(move))) catch _ { return none }
-  }
-
-  var draft = Draft.new(try start_for(first.column(0), form), plan.max_entry)
+  first = if plan.eigenvalues is none { chosen } else { try before_moves(chosen, moves) }
+  var draft = Draft.new(try start_for(first, form), plan.max_entry)
   if moves.all(move => draft.make_move(move)) { draft } else { none }
+}
+
+fn before_moves(solution: Vector, moves: [Operation]) -> Vector? {
+  column = Matrix.of(solution.map(value => [value])) else panic("a system has unknowns")
+  first = column.undo(moves.map(move => Step.rows(move))) catch _ { return none }
+  first.column(0)
 }
 
 // A right side of zeros gives a solution away, so only the rank or the solution may force one.
