@@ -36,6 +36,27 @@ fn counting(rows: Size, max_entry: Int) -> Case {
   Case { eigenvalues: List.filled_by(rows, at => at + 1), max_entry, chosen }
 }
 
+// These get stuck at each stage of the search, in attempts that are long, or short and many.
+fn hopeless() -> List<Case> {
+  huge = 10.pow(15)
+  [
+    counting(12, max_entry: 9),
+    counting(25, max_entry: 16),
+    Case { ..counting(40, max_entry: 9), eigenvalues: List.filled_by(40, at => at % 9 + 1) },
+    Case { ..counting(40, max_entry: 9), eigenvalues: List.filled(39, 0) + [300] },
+    Case {
+      ..counting(40, max_entry: 1),
+      eigenvalues: List.filled(39, 0) + [1],
+      chosen: List.filled(40, 1),
+    },
+    Case {
+      eigenvalues: List.filled_by(40, at => huge - at * at),
+      max_entry: huge,
+      chosen: List.filled_by(40, at => huge - at),
+    },
+  ]
+}
+
 fn main() -> u8 {
   for seed in 1..=3 {
     if outcome_of(counting(40, max_entry: 999), seed) != :drawn { return 1 }
@@ -43,5 +64,6 @@ fn main() -> u8 {
     if outcome_of(counting(40, max_entry: 99), seed) == :stopped { return 1 }
   }
 
+  if hopeless().any(case => outcome_of(case, seed: 1) == :stopped) { return 1 }
   0
 }
