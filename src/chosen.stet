@@ -27,7 +27,9 @@ pub fn scramble_for(chosen: Vector, plan: Plan, form: SimpleForm, edit rng: Rng)
 pub fn draft_for(chosen: Vector, plan: Plan, form: SimpleForm, moves: [Operation]) -> Draft? {
   first = if plan.eigenvalues is none { chosen } else { try before_moves(chosen, moves) }
   var draft = Draft.new(try start_for(first, form), plan.max_entry)
-  if moves.all(move => draft.make_move(move)) { draft } else { none }
+
+  // The moves may have been chosen by a right side that was rounded.
+  if moves.all(move => draft.make_move(move)) and draft.is_within_limit() { draft } else { none }
 }
 
 fn before_moves(solution: Vector, moves: [Operation]) -> Vector? {

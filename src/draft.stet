@@ -15,6 +15,8 @@ pub type Draft {
   carried: Matrix,
   // A solution whose right side will be added after the last step. The limit covers that already.
   awaited: Vector?,
+  // That right side as it would be now, or nothing. It only steers the search, so floats will do.
+  awaited_side: List<F64>,
 }
   claim leads_to(@form.matrix, @steps, @matrix)
 
@@ -26,13 +28,21 @@ pub fn Draft.new(form: SimpleForm, max_entry: Int, awaited: Vector? = none) -> D
     for row, entry in vector { carried.set(row, column, entry) }
   }
 
-  Draft { form, matrix: form.matrix, steps: [], max_entry, carried, awaited }
+  awaited_side = side_for(form.matrix, awaited)
+  Draft { form, matrix: form.matrix, steps: [], max_entry, carried, awaited, awaited_side }
+}
+
+fn side_for(matrix: Matrix, awaited: Vector?) -> List<F64> {
+  solution = awaited else return []
+  matrix.rows.map(row => checked_dot(row, solution).map(sum => F64(sum)) else F64.infinity())
 }
 
 pub fn Draft.keeps_eigenvalues(self) -> Bool { @carried.width > 0 }
 
 pub fn Draft.is_within_limit(self) -> Bool {
-  @matrix.is_within(@max_entry) and @carried.is_within(@max_entry) and @awaited_excess() == 0.0
+  @matrix.is_within(@max_entry)
+    and @carried.is_within(@max_entry)
+    and @awaited_side.all(entry => @rough_excess(entry) == 0.0)
 }
 
 // A move is a row step, followed by the column step that restores the eigenvalues if those matter.
@@ -45,26 +55,19 @@ pub fn Draft.make_move(edit self, operation: Operation) -> Bool {
     return false
   }
 
+  @awaited_side = side_for(@matrix, @awaited)
   true
 }
 
-// Makes an addition if `accepts` likes how far beyond the limit things are, before and after it.
+// Makes an addition if `accepts` likes how far beyond the limit it would leave things.
 pub fn Draft.try_addition(
   edit self,
   target: Size,
   source: Size,
   times: Multiple,
-  accepts: fn(F64, F64) -> Bool,
+  accepts: fn(F64) -> Bool,
 ) -> Bool {
-  addition = Operation.add(target, source, times)
-  steps_before = @steps.size
-  excess_before = @excess_around(target, source)
-  if not @make_move(addition) { return false }
-  if accepts(excess_before, @excess_around(target, source)) { return true }
-
-  @rewind_to(steps_before)
-  take_back(edit @carried, :rows(addition))
-  false
+  accepts(@excess_after(target, source, times)) and @make_move(:add(target, source, times))
 }
 
 // Returns the answer for the matrix as it is now. Row steps alone leave all of it unchanged.
@@ -104,36 +107,61 @@ fn Draft.record(edit self, step: Step) {
 }
 
 fn Draft.rewind_to(edit self, step_count: Size) {
-  while @steps.size > step_count and @steps.pop() is some(step) { take_back(edit @matrix, step) }
-}
-
-fn take_back(edit matrix: Matrix, step: Step) {
-  matrix.take_step(step.inverse()) catch _ { panic("a step that was taken can be undone") }
+  while @steps.size > step_count and @steps.pop() is some(step) {
+    @matrix.take_step(step.inverse()) catch _ { panic("a step that was taken can be undone") }
+  }
 }
 
 // Measures how far the entries that an addition changes are beyond the limit. It's 0 if none is.
 pub fn Draft.excess_around(self, target: Size, source: Size) -> F64 {
-  var sum = @awaited_excess()
-  for entry in @matrix.rows[target] { sum += @excess(entry) }
+  @excess_after(target, source, times: 0)
+}
+
+// Measures the same as it would be after a small addition. Nearly all are turned down, and this is
+// far quicker than making one and taking it back.
+fn Draft.excess_after(self, target: Size, source: Size, times: Int) -> F64 {
+  var sum = @awaited_excess_after(target, source, times)
+  gaining = @matrix.rows[target]
+  gained = @matrix.rows[source]
+  for at, entry in gaining {
+    var after = entry + i128(times) * gained[at]
+    if at == source and @keeps_eigenvalues() {
+      after -= times * (gaining[target] + i128(times) * gained[target])
+    }
+
+    sum += @excess(after)
+  }
+
   if @keeps_eigenvalues() {
-    for entry in @carried.rows[target] { sum += @excess(entry) }
+    for at, entry in @carried.rows[target] {
+      sum += @excess(entry + i128(times) * @carried.rows[source][at])
+    }
+
     for at, row in @matrix.rows {
-      if at != target { sum += @excess(row[source]) }
+      if at != target { sum += @excess(row[source] - i128(times) * row[target]) }
     }
   }
 
   sum
 }
 
-// Any move can change every entry of the awaited right side, so this measures all of them.
-fn Draft.awaited_excess(self) -> F64 {
+// The column step changes every entry of the awaited right side, and the row step one of them.
+fn Draft.awaited_excess_after(self, target: Size, source: Size, times: Int) -> F64 {
   solution = @awaited else return 0.0
+  shift = F64(times) * F64(solution[source])
+  gained = @awaited_side[source] - shift * F64(@matrix.rows[source][target])
   var sum = 0.0
-  for row in @matrix.rows {
-    sum += @excess(checked_dot(row, solution) else return F64.infinity())
+  for at, row in @matrix.rows {
+    after = @awaited_side[at] - shift * F64(row[target])
+    sum += @rough_excess(if at == target { after + F64(times) * gained } else { after })
   }
 
   sum
 }
 
-fn Draft.excess(self, entry: i128) -> F64 { F64(max(entry.abs() - @max_entry, 0)).powi(2) }
+fn Draft.excess(self, entry: i128) -> F64 {
+  beyond = entry.abs() - @max_entry
+  if beyond > 0 { F64(beyond).powi(2) } else { 0.0 }
+}
+
+fn Draft.rough_excess(self, entry: F64) -> F64 { max(entry.abs() - F64(@max_entry), 0.0).powi(2) }

@@ -23,7 +23,7 @@ test "a move keeps the eigenvalues, and carries the eigenvectors along" {
 
 test "an addition that's turned down leaves no trace" {
   var draft = diagonal(2, 5, max_entry: 5)
-  expect not draft.try_addition(0, 1, -2, (_, after) => after == 0.0)
+  expect not draft.try_addition(0, 1, -2, after => after == 0.0)
   expect draft == diagonal(2, 5, max_entry: 5)
 }
 
@@ -39,6 +39,23 @@ test "the limit covers the right side of an awaited solution" {
   // These moves give [[2, -3], [0, 5]] and [[2, 3], [0, 5]], with the right sides 5, 5 and 11, 5.
   var draft = diagonal(2, 5, max_entry: 9, awaited: [4, 1])
   expect draft.is_within_limit()
-  expect not draft.try_addition(0, 1, 1, (_, after) => after == 0.0)
-  expect draft.try_addition(0, 1, -1, (_, after) => after == 0.0)
+  expect not draft.try_addition(0, 1, 1, after => after == 0.0)
+  expect draft.try_addition(0, 1, -1, after => after == 0.0)
+}
+
+type Multiplier = Int where -3 <= it <= 3
+
+test "an addition's excess is foretold exactly" (
+  values: [i8; 2],
+  numbers: [i8; 2],
+  additions: [(Bool, Multiplier); 3],
+) {
+  awaited: Vector? = each(none, numbers.map(number => Int(number)))
+  var draft = diagonal(values[0], values[1], max_entry: 9, awaited)
+  for (is_upward, times) in additions {
+    (target, source) = (Int(not is_upward), Int(is_upward))
+    foretold = draft.excess_after(target, source, times)
+    expect draft.make_move(:add(target, source, times))
+    expect draft.excess_around(target, source) == foretold
+  }
 }

@@ -82,10 +82,11 @@ fn small_multiple(edit rng: Rng) -> Int { multiples[rng.below(multiples.size)] }
 
 // Makes a small addition that brings the entries nearer to the limit, if there is one.
 fn spread(edit draft: Draft, target: Size, source: Size) {
-  if draft.excess_around(target, source) == 0.0 { return }
+  before = draft.excess_around(target, source)
+  if before == 0.0 { return }
 
   for times in [1, -1, 2, -2, 3, -3] {
-    if draft.try_addition(target, source, times, (before, after) => after < before) { return }
+    if draft.try_addition(target, source, times, after => after < before) { return }
   }
 }
 
@@ -150,7 +151,7 @@ fn add_to(edit draft: Draft, target: Size, edit rng: Rng) {
     source = other_row(target, height, edit rng)
     if is_pointless(draft, target, source) { continue }
     times = small_multiple(edit rng)
-    if draft.try_addition(target, source, times, (_, after) => after == 0.0) { return }
+    if draft.try_addition(target, source, times, after => after == 0.0) { return }
   }
 }
 
