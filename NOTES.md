@@ -24,6 +24,7 @@ None.
 - At rank 1, no row repeats another or its negative if the limit is at least twice the number of rows. Below that they may, and nearly always do.
 - Avoiding giveaways comes before a matrix that can be diagonalized. The eigenvalues 0, 0, 5 get rank 2, with 0 an eigenvector short, unless `rank: 1` is asked for.
 - A request whose limit is too tight is refused if a known bound rules it out. Otherwise the search gives up with a different failure, as it may on some that could be met.
+- With eigenvalues and a chosen solution, `max_attempts` bounds the search's work as well as its simple forms. The work is counted and not timed, so the outcome is the same on any machine, and more attempts search further. Up to 40 by 40, the default ends within 10 seconds.
 - There's no largest size, so one that can't fit in memory ends the program and isn't refused.
 - A rank that's left out is the highest that the request allows. With eigenvalues that aren't all 0 it's the lowest, so that 0 has as many eigenvectors as it can, but it's below 2 only if it has to be.
 - A repeated eigenvalue has a full set of eigenvectors. If it's the only eigenvalue it has just one, since a full set would make the matrix a multiple of the identity. For 0, the rank decides.

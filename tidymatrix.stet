@@ -257,22 +257,29 @@ pub fn work_system_eigenvalues(drawn: System) -> WorkedEigenvalues fails Working
 // settles for such a matrix if this many more attempts find no better.
 const extra_attempts = 20
 
+// With eigenvalues and a chosen solution, one simple form can cost as much as hundreds of others.
+// So each attempt also allows this much effort, and the search ends when either runs out. Effort is
+// counted and not timed, so that a seed draws the same on any machine.
+const effort_per_attempt = 250_000
+
 // Draws simple forms until one of them can be hidden within the limit.
 fn search(plan: Plan, seed: Int, max_attempts: Size) -> Draft fails NotFound {
-  var rng = random.new(seed), second_best: Draft? = none, extras_made = 0
+  var rng = random.new(seed)
   if plan.chosen is some(values) and is_listable(plan) and max_attempts > 0 {
     // One attempt settles it.
     return pick_from_list(values, plan, edit rng) else fail NotFound { attempts: max_attempts }
   }
 
+  var second_best: Draft? = none, extras_made = 0, effort = 0
   for attempt in 0..max_attempts {
+    if effort / effort_per_attempt >= max_attempts { break }
     if second_best is not none { extras_made += 1 }
     if extras_made > extra_attempts { break }
 
     var dice = Dice.new(random.new(rng.next()), plan.max_entry, attempt)
     form = SimpleForm.draw(plan, edit dice) else continue
     scrambled = match plan.chosen {
-      some(values) => scramble_for(values, plan, form, edit rng)
+      some(values) => scramble_for(values, plan, form, edit rng, edit effort)
       none => scramble(plan, form, edit rng)
     }
 

@@ -9,13 +9,19 @@ import ./simple_form { SimpleForm }
 import ./step { Operation, Step }
 
 // The form has no right side yet. Returns none if it won't do, though another might.
-pub fn scramble_for(chosen: Vector, plan: Plan, form: SimpleForm, edit rng: Rng) -> Draft? {
+pub fn scramble_for(
+  chosen: Vector,
+  plan: Plan,
+  form: SimpleForm,
+  edit rng: Rng,
+  edit effort: Int,
+) -> Draft? {
   draft = if plan.eigenvalues is none {
     // Steps on rows alone keep a solution as it is.
     try scramble(plan, try start_for(chosen, form), edit rng)
   } else {
     // Steps on columns change it, so those are found first, and then taken again.
-    steps = (try scramble_toward(chosen, plan, form, edit rng)).steps
+    steps = (try scramble_toward(chosen, plan, form, edit rng, edit effort)).steps
     moves = steps.filter_map(step => if step is :rows(move) { some(move) } else { none })
     try draft_for(chosen, plan, form, moves)
   }

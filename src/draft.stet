@@ -9,6 +9,8 @@ pub type Draft {
   pub readonly form: SimpleForm,
   pub readonly matrix: Matrix,
   pub readonly steps: List<Step>,
+  // About how many entries have been measured against the limit, or multiplied out.
+  pub readonly effort: Int = 0,
   max_entry: Int,
   // Column steps change the answer's vectors. If there will be any, this has a column for each
   // eigenvector, in the answer's order, and then one for the solution.
@@ -56,10 +58,12 @@ pub fn Draft.make_move(edit self, operation: Operation) -> Bool {
   }
 
   @awaited_side = side_for(@matrix, @awaited)
+  @effort += @awaited_side.size * @matrix.width
   true
 }
 
-// Makes an addition if `accepts` likes how far beyond the limit it would leave things.
+// Makes an addition if `accepts` likes how far beyond the limit it would leave things. What it
+// turns down, it has to turn down any more of.
 pub fn Draft.try_addition(
   edit self,
   target: Size,
@@ -67,7 +71,10 @@ pub fn Draft.try_addition(
   times: Multiple,
   accepts: fn(F64) -> Bool,
 ) -> Bool {
-  accepts(@excess_after(target, source, times)) and @make_move(:add(target, source, times))
+  // An awaited right side is quick to measure, and is usually enough to turn an addition down.
+  accepts(@awaited_excess_after(target, source, times))
+    and accepts(@excess_after(target, source, times))
+    and @make_move(:add(target, source, times))
 }
 
 // Returns the answer for the matrix as it is now. Row steps alone leave all of it unchanged.
@@ -113,14 +120,15 @@ fn Draft.rewind_to(edit self, step_count: Size) {
 }
 
 // Measures how far the entries that an addition changes are beyond the limit. It's 0 if none is.
-pub fn Draft.excess_around(self, target: Size, source: Size) -> F64 {
+pub fn Draft.excess_around(edit self, target: Size, source: Size) -> F64 {
   @excess_after(target, source, times: 0)
 }
 
 // Measures the same as it would be after a small addition. Nearly all are turned down, and this is
 // far quicker than making one and taking it back.
-fn Draft.excess_after(self, target: Size, source: Size, times: Int) -> F64 {
+fn Draft.excess_after(edit self, target: Size, source: Size, times: Int) -> F64 {
   var sum = @awaited_excess_after(target, source, times)
+  @effort += 3 * @matrix.width
   gaining = @matrix.rows[target]
   gained = @matrix.rows[source]
   for at, entry in gaining {
@@ -146,8 +154,9 @@ fn Draft.excess_after(self, target: Size, source: Size, times: Int) -> F64 {
 }
 
 // The column step changes every entry of the awaited right side, and the row step one of them.
-fn Draft.awaited_excess_after(self, target: Size, source: Size, times: Int) -> F64 {
+fn Draft.awaited_excess_after(edit self, target: Size, source: Size, times: Int) -> F64 {
   solution = @awaited else return 0.0
+  @effort += @awaited_side.size
   shift = F64(times) * F64(solution[source])
   gained = @awaited_side[source] - shift * F64(@matrix.rows[source][target])
   var sum = 0.0

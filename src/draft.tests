@@ -21,10 +21,11 @@ test "a move keeps the eigenvalues, and carries the eigenvectors along" {
   expect draft.answer().eigenspaces.map(space => space.vectors) == [[[1, 0]], [[2, -1]]]
 }
 
-test "an addition that's turned down leaves no trace" {
+test "an addition that's turned down leaves no trace but its effort" {
   var draft = diagonal(2, 5, max_entry: 5)
   expect not draft.try_addition(0, 1, -2, after => after == 0.0)
-  expect draft == diagonal(2, 5, max_entry: 5)
+  expect draft.effort > 0
+  expect draft == Draft { ..diagonal(2, 5, max_entry: 5), effort: draft.effort }
 }
 
 test "a move that overflows halfway leaves no trace" {

@@ -49,6 +49,7 @@ fn hopeless() -> List<Case> {
       eigenvalues: List.filled(39, 0) + [1],
       chosen: List.filled(40, 1),
     },
+    Case { eigenvalues: List.filled(39, 0) + [20], max_entry: 2, chosen: List.filled(40, 0) },
     Case {
       eigenvalues: List.filled_by(40, at => huge - at * at),
       max_entry: huge,
