@@ -62,8 +62,8 @@ pub fn Draft.make_move(edit self, operation: Operation) -> Bool {
   true
 }
 
-// Makes an addition if `accepts` likes how far beyond the limit it would leave things. What it
-// turns down, it has to turn down any more of.
+// Makes an addition if `accepts` likes how far beyond the limit it would leave things. If it turns
+// down one excess, it has to turn down any that's larger.
 pub fn Draft.try_addition(
   edit self,
   target: Size,
