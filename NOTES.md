@@ -21,7 +21,7 @@ None.
 ### Drawing
 - The limit covers the problem and the vectors in its answer. The simple form, and the matrices on the way from it, may exceed it.
 - A giveaway row is a row of zeros, a row with one nonzero entry, or a multiple of another row. One is allowed only where the rank or the shape forces it: rank 0 forces zeros, one column forces lone entries, and rank 1 forces multiples.
-- At rank 1, no row repeats another or its negative if the limit is at least twice the number of rows. Below that they may, and nearly always do.
+- At rank 1, no row repeats another or its negative if the limit is at least twice the number of rows. Below that they may, and with many rows they nearly always do.
 - Avoiding giveaways comes before a matrix that can be diagonalized. The eigenvalues 0, 0, 5 get rank 2, with 0 an eigenvector short, unless `rank: 1` is asked for.
 - A request whose limit is too tight is refused if a known bound rules it out. Otherwise the search gives up with a different failure, as it may on some that could be met.
 - With eigenvalues and a chosen solution, `max_attempts` bounds the search's work as well as its simple forms. The work is counted and not timed, so the outcome is the same on any machine, and more attempts search further. Up to 40 by 40, the default ends within 10 seconds.

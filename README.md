@@ -63,6 +63,10 @@ x1 - x2 = 3
 ```
 With `:infinitely_many`, yours is one of them. The request may still have a rank, a determinant or eigenvalues. `max_entry` covers your numbers and the right sides that they give, so raise it for large ones. The right side is never your solution itself, unless that's all zeros or has just one number.
 
+A 2 by 2 with a limit up to 20 is picked from a list of all the systems that meet the rules, so it's drawn whenever there is one. There may be fewer than you have students: the eigenvalues 1 and 5 with [3, -1] have ten at a limit of 9.
+
+Without a chosen solution, a 2 by 2 with eigenvalues varies little: [0, 10] at a limit of 20 gives four matrices on 30 seeds. A right side can then be the solution too, as it is on 12 of 100 seeds for the eigenvalues 1 and 5. So look over such problems before you hand them out.
+
 ## What you get
 | Field | What it holds |
 |-|-|
@@ -125,14 +129,17 @@ A working keeps every matrix, so it grows fast. A 30 by 30 system takes about 0.
 
 ## Failures
 - **`Contradiction`** means that the request can't be met, and says why. An example is a nonzero determinant with deficient rank. A chosen solution is refused with `:solution_against_size` if its length is wrong, `:solution_against_no_solution` if the system is to have none, and `:solution_beyond_limit` if it exceeds `max_entry`.
-- **`NotFound`** means that the search gave up, after `max_attempts` simple forms (an optional last argument, 2,000 by default). Either nothing within the limit is free of giveaways, or the search missed what is. A larger `max_entry` is the cure. The search is known to miss:
+- **`NotFound`** means that the search gave up, after at most `max_attempts` simple forms (an optional last argument, 2,000 by default). Either nothing within the limit is free of giveaways, or the search missed what is. A larger `max_entry` is the cure, but **at rank 1 a slightly higher limit can lose a system,** since the rows have to differ once it's twice their number. Five equations in two unknowns, with infinitely many solutions and [5, 5], are drawn at 9, missed at 10 and at 24, and drawn at 25. A 2 by 2 can also be lost just above 20, where the systems are no longer listed, as the one for [1, 16] is at 21. The search is known to miss:
   - An eigenvalue that's near the limit or past it. At a limit of 9, a system with the eigenvalues 15 and 0 is missed on most seeds.
   - A determinant that's near the largest that the limit allows, most often in a system.
+  - A long determinant with fewer than 20 rows, even with plenty of room. At a limit of 9, a 15 by 15 misses 6,138,607,246,457,348, and a 19 by 19 misses 1,000,000,000,039 on some seeds.
+  - A long determinant with 20 rows or more, if you chose the solution, or if it's beyond the limit to the power of the rows. A 20 by 20 misses 999,999,999,999,989 at a limit of 5, and a 30 by 30 misses 1,000,000,007 at 1.
   - Many rows of a low rank, such as 100 by 10 at rank 2 with a limit of 9.
-  - A chosen solution whose right sides barely fit, most often at rank 1. At a limit of 9, a 2 by 2 system with infinitely many solutions is missed for [1, 6], and for [5, 5], where only right sides of 0 would fit.
+  - A chosen solution whose right sides barely fit, most often at rank 1. At a limit of 9, a 3 by 2 system with infinitely many solutions is missed for [1, 6].
+  - A chosen solution along with many eigenvalues, under a tight limit. With one-digit numbers, the eigenvalues 1 to 40 are missed at a limit of 99, and drawn at 999.
 - **`WorkingError`** means that there's no working for what you gave: a system with no unknowns, the determinant or eigenvectors of a matrix that isn't square, or the eigenvalues of a problem that was drawn without them. It also refuses a problem that was changed, so that its simple form and steps no longer show its eigenvalues.
 
-A classroom problem usually takes under a millisecond, and a 100 by 100 one from milliseconds to seconds. Giving up is slower, and can take minutes at 30 rows or more, so lower `max_attempts` there. So can a chosen solution along with eigenvalues, if the limit is tight: at 30 by 30 with one-digit numbers, it can take a minute at a limit of 9, and takes under a second at 99. Large matrices come out with many zeros. No size is refused as too large, so put a ceiling on one that comes from outside.
+A classroom problem usually takes under a millisecond, and a 100 by 100 one from milliseconds to seconds. With 20 to 100 rows and a limit of 9 or more, any determinant from a million to 10^15 in size takes milliseconds, if you ask for no eigenvalues and choose no solution. Giving up is slower, and can take minutes at 30 rows or more, so lower `max_attempts` there. With both eigenvalues and a chosen solution, though, `max_attempts` also bounds the work, and the default gives up after about a second at any size up to 40 by 40. That work is counted and not timed, so the outcome is the same on any machine, and more attempts search further. Large matrices come out with many zeros. No size is refused as too large, so put a ceiling on one that comes from outside.
 
 ## What's proved, checked and tested
 ### Drawing
@@ -168,13 +175,16 @@ The checks read most of this off the simple form, and src/algebra proves that it
 
 **Only tested:**
 - The search finds a problem, and doesn't panic. The tests cover:
-  - A few large requests: 100 by 100 without eigenvalues, 25 by 25 with them, and 10 by 10 with both eigenvalues and a chosen solution.
+  - A few large requests: 100 by 100 without eigenvalues, 25 by 25 with them, and 40 by 40 with both eigenvalues and a chosen solution.
+  - Determinants from a million to 10^15: generated ones with 20 to 24 rows, and three at each size up to 100, which have to come within 10 seconds.
   - Generated requests up to 5 by 5, which have to be found if the limit is roomy. That's at least 9, and at least three times the size of the determinant and of each eigenvalue that you ask for. For a chosen solution, multiply that by the size of its largest number.
   - Every determinant that a 2 by 2 matrix without zeros can have, for limits up to 9, on five seeds each.
+- A 2 by 2 with a chosen solution is drawn whenever some system meets the rules, and if six or more do, none comes on more than 40 of the seeds 1 to 100. The tests compare with a list of all the systems, for each determinant and pair of eigenvalues up to a limit of 4, and for generated ones up to 20.
+- Eigenvalues with a chosen solution end within 10 seconds, on eight requests of up to 40 by 40 that are given up.
 - The other choices that a request leaves open, such as just which rank is taken when it's left out, and the other rules at the end of NOTES.md.
 - How matrices, systems and steps print, and that a seed repeats its problem.
-- Other seeds vary the problem. For a chosen solution, that's tested on just one 3 by 3 request, without eigenvalues. With eigenvalues, a 2 by 2 system can be the same on nearly every seed (see REVIEWS.md), so compare a class's problems before you hand them out.
-- Without a chosen solution, seeds draw what they did before you could choose one, by a digest of nine requests on 50 seeds each.
+- Other seeds vary the problem. For a chosen solution, apart from those 2 by 2 systems, that's tested on just one 3 by 3 request, without eigenvalues.
+- Without a chosen solution, seeds draw what they did before you could choose one, by digests of nine small requests on 50 seeds each and four large ones on 10. The exception is a determinant beyond a million in size, with 20 rows or more and no eigenvalues.
 
 The tests also compare drawn problems with separate big-integer elimination, which shares nothing with those definitions.
 
