@@ -73,7 +73,7 @@ test "a solution can be chosen even if the determinant times its last number is 
 }
 
 // The eigenvalues count up from 1, and the solution is the first digits of pi.
-fn counting(rows: Size, max_entry: Int, seed: Int, max_attempts: Size = 2_000) -> System {
+pub fn counting(rows: Size, max_entry: Int, seed: Int, max_attempts: Size = 2_000) -> System {
   digits = "3141592653589793238462643383279528841971"
   chosen = digits.bytes[..rows].map(digit => Int(digit - '0'))
   request = Request {

@@ -1,8 +1,13 @@
 // A teacher who saved a seed has to get the same problem from it, with the same answer and steps.
 import codec
 import sha256 { sha256 }
-import tidymatrix { Request, Solutions, draw_matrix, draw_system }
+import tidymatrix {
+  NotFound, Request, Solutions, Vector, default_attempts, draw_matrix, draw_system, work_system,
+}
+import ./by_hand { steps_of }
+import ./large { counting }
 
+const two = Request { rows: 2, columns: 2, max_entry: 9 }
 const three = Request { rows: 3, columns: 3, max_entry: 9 }
 
 const requests: List<Request> = [
@@ -68,4 +73,75 @@ test "large requests that are just short of a long determinant draw what they al
 
   expect codec.hex(sha256(text))
     == "e26b24f6472fdebb6753779737f58f30089536dcee32758c1ee0098b9ed9c3fc"
+}
+
+test "a seed keeps its listed 2 by 2 system, which takes one attempt" {
+  request = Request { ..two, eigenvalues: [1, 5] }
+  chosen: Vector = [3, -1]
+  system = draw_system(request, :exactly_one, seed: 1, solution: chosen)
+  expect system.augmented.rows == [[3, 2, 7], [2, 3, 3]]
+  expect system.simple_form.rows == [[1, 2, 7], [0, 5, 10]]
+  expect system.steps.map(step => "{step}") == ["R2 -> R2 - R1", "C1 -> C1 + C2"]
+  expect draw_system(request, :exactly_one, seed: 1, max_attempts: 1, chosen) == system
+  expect message_of_giving_up(request, chosen, max_attempts: 0)
+    == "found no problem in 0 attempts: raise max_entry, or else max_attempts"
+}
+
+fn message_of_giving_up(request: Request, chosen: Vector, max_attempts: Size) -> Text? {
+  _ = draw_system(request, :exactly_one, seed: 1, max_attempts, chosen) catch NotFound(failure) {
+    return "{failure}"
+  }
+
+  none
+}
+
+test "a seed keeps its 2 by 2 system on each side of the largest limit that's listed" {
+  (max_entry, rows): (Int, List<Vector>) =
+    each((20, [[3, 4, 5], [1, 3, 0]]), (21, [[-7, -12, -9], [8, 13, 11]]))
+  request = Request { ..two, max_entry, eigenvalues: [1, 5] }
+  expect draw_system(request, :exactly_one, seed: 1, solution: [3, -1]).augmented.rows == rows
+}
+
+test "a seed keeps a system whose pivot isn't 1, and its working" {
+  system = draw_system(two, :infinitely_many, seed: 1, solution: [1, 6])
+  expect system.augmented.rows == [[4, -1, -2], [-8, 2, 4]]
+  expect system.simple_form.rows == [[4, -1, -2], [0, 0, 0]]
+  expect system.answer.null_space == [[1, 4]]
+
+  worked = work_system(system.augmented)
+  expect steps_of(worked.working) == ["R2 -> R2 / 2", "R2 -> R2 + R1"]
+  expect "{worked.outcome}" == "4 x1 = -2 + x2\nx2 is free"
+}
+
+test "a seed keeps its system for eigenvalues and a chosen solution" {
+  request = Request { ..three, eigenvalues: [1, 2, 4] }
+  system = draw_system(request, :exactly_one, seed: 13, solution: [2, -1, 3])
+  expect system.augmented.rows == [[8, -2, -3, 9], [6, -2, -3, 5], [2, 2, 1, 5]]
+  expect system.answer.eigenspaces.flat_map(space => space.vectors)
+    == [[1, -1, 3], [1, 0, 2], [2, 1, 2]]
+  expect system.steps.size == 22
+}
+
+test "a seed keeps its matrix for a long determinant" {
+  request = Request { rows: 20, columns: 20, max_entry: 9, determinant: 1_000_000_007 }
+  problem = draw_matrix(request, seed: 1)
+  expect problem.steps.size == 137
+  expect problem.matrix.rows[0]
+    == [-1, 3, 0, 0, 0, 0, 0, 0, -2, -8, -6, -3, -9, 0, 0, 0, -1, -1, 8, 6]
+}
+
+test "a long search keeps the number of attempts that it needs" {
+  set_time_limit(120s)
+  expect counting(30, max_entry: 99, seed: 1, max_attempts: 203) fails NotFound { attempts: 203 }
+  system = counting(30, max_entry: 99, seed: 1, max_attempts: 204)
+  expect system == counting(30, max_entry: 99, seed: 1)
+  expect system.steps.size == 298 and system.right_side()[0] == -59
+}
+
+test "a right side that can't fit is given up and not refused, until the limit has room" {
+  request = Request { rows: 1, columns: 1, max_entry: 14, determinant: 5 }
+  expect message_of_giving_up(request, [3], default_attempts)
+    == "found no problem in 2,000 attempts: raise max_entry, or else max_attempts"
+  system = draw_system(Request { ..request, max_entry: 15 }, :exactly_one, seed: 1, solution: [3])
+  expect system.augmented.rows == [[5, 15]]
 }
