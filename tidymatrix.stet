@@ -11,10 +11,6 @@ import ./src/algebra/solutions { has_solutions }
 import ./src/algebra/steps { left_part }
 import ./src/answer
 import ./src/audit { audited_problem, audited_system }
-import ./src/chosen { scramble_for }
-import ./src/dice { Dice }
-import ./src/draft { Draft }
-import ./src/giveaway { has_bare_column }
 import ./src/matrix
 import ./src/meaning {
   answer_holds, has_no_giveaways, has_nonzero_right_side, has_right_side, has_size, has_unit_pivots,
@@ -24,10 +20,8 @@ import ./src/plan { Plan }
 import ./src/problem
 import ./src/promises { has_properties }
 import ./src/request { allows_rank, is_consistent, is_high_enough, is_true_reason }
-import ./src/scramble { scramble }
-import ./src/simple_form { SimpleForm }
+import ./src/search { search }
 import ./src/step
-import ./src/two_by_two { is_listable, pick_from_list }
 import ./src/working/big_matrix
 import ./src/working/characteristic { drawn_eigenvalues, worked_eigenvalues }
 import ./src/working/diagonal { worked_determinant }
@@ -127,7 +121,8 @@ pub fn draw_matrix(wanted: Request, seed: Int, max_attempts: Size = default_atte
   }
 
   plan = Plan.of(wanted)
-  audited_problem(search(plan, seed, max_attempts), wanted, plan)
+  draft = search(plan, seed, max_attempts) else fail NotFound { attempts: max_attempts }
+  audited_problem(draft, wanted, plan)
 }
 
 // Draws a system whose coefficients meet the request, and which has that many solutions. If you
@@ -188,7 +183,8 @@ pub fn draw_system(
   claim if fails Contradiction(_) { random.new never called }
 
   plan = Plan.of(wanted, solutions, solution)
-  audited_system(search(plan, seed, max_attempts), wanted, solutions, plan)
+  draft = search(plan, seed, max_attempts) else fail NotFound { attempts: max_attempts }
+  audited_system(draft, wanted, solutions, plan)
 }
 
 // Reduces a matrix, and concludes with its rank, its pivot columns and a basis of its null space.
@@ -251,42 +247,4 @@ pub fn work_system_eigenvalues(drawn: System) -> WorkedEigenvalues fails Working
   square = drawn.coefficients()
   proof same_entries(left_part(square, square.width), grid)
   worked_eigenvalues(square, values)
-}
-
-// A column can show an eigenvalue too. A tight limit may leave no way around that, so the search
-// settles for such a matrix if this many more attempts find no better.
-const extra_attempts = 20
-
-// With eigenvalues and a chosen solution, one simple form can cost as much as hundreds of others.
-// So each attempt also allows this much effort, and the search ends when either runs out. Effort is
-// counted and not timed, so that a seed draws the same on any machine.
-const effort_per_attempt = 250_000
-
-// Draws simple forms until one of them can be hidden within the limit.
-fn search(plan: Plan, seed: Int, max_attempts: Size) -> Draft fails NotFound {
-  var rng = random.new(seed)
-  if plan.chosen is some(values) and is_listable(plan) and max_attempts > 0 {
-    // One attempt settles it.
-    return pick_from_list(values, plan, edit rng) else fail NotFound { attempts: max_attempts }
-  }
-
-  var second_best: Draft? = none, extras_made = 0, effort = 0
-  for attempt in 0..max_attempts {
-    if effort / effort_per_attempt >= max_attempts { break }
-    if second_best is not none { extras_made += 1 }
-    if extras_made > extra_attempts { break }
-
-    var dice = Dice.new(random.new(rng.next()), plan.max_entry, attempt)
-    form = SimpleForm.draw(plan, edit dice) else continue
-    scrambled = match plan.chosen {
-      some(values) => scramble_for(values, plan, form, edit rng, edit effort)
-      none => scramble(plan, form, edit rng)
-    }
-
-    draft = scrambled else continue
-    if plan.eigenvalues is none or not has_bare_column(draft.matrix.rows) { return draft }
-    second_best = draft
-  }
-
-  second_best else fail NotFound { attempts: max_attempts }
 }

@@ -4,44 +4,39 @@ import ./draft { Draft }
 import ./giveaway { prints_solution }
 import ./matrix { Matrix, Vector }
 import ./plan { Plan }
-import ./scramble { scramble, scramble_toward }
+import ./scramble { scramble }
 import ./simple_form { SimpleForm }
-import ./step { Operation, Step }
+import ./step { Step }
 
-// The form has no right side yet. Returns none if it won't do, though another might.
-pub fn scramble_for(
-  chosen: Vector,
-  plan: Plan,
-  form: SimpleForm,
-  edit rng: Rng,
-  edit effort: Int,
-) -> Draft? {
-  draft = if plan.eigenvalues is none {
-    // Steps on rows alone keep a solution as it is.
-    try scramble(plan, try start_for(chosen, form), edit rng)
-  } else {
-    // Steps on columns change it, so those are found first, and then taken again.
-    steps = (try scramble_toward(chosen, plan, form, edit rng, edit effort)).steps
-    moves = steps.filter_map(step => if step is :rows(move) { some(move) } else { none })
-    try draft_for(chosen, plan, form, moves)
-  }
-
+// Gives a form the chosen solution, and scrambles it. The form has no right side yet, and needs no
+// steps on columns. Returns none if it won't do, though another might.
+pub fn scramble_for(chosen: Vector, plan: Plan, form: SimpleForm, edit rng: Rng) -> Draft? {
+  draft = try scramble(plan, try start_for(chosen, form), edit rng)
   if prints_solution(draft.matrix.column(plan.columns), chosen) { none } else { draft }
 }
 
-// Gives the form the solution that these moves turn into the chosen one, and makes them.
-pub fn draft_for(chosen: Vector, plan: Plan, form: SimpleForm, moves: [Operation]) -> Draft? {
-  first = if plan.eigenvalues is none { chosen } else { try before_moves(chosen, moves) }
-  var draft = Draft.new(try start_for(first, form), plan.max_entry)
+// Gives a form the solution that these steps turn into the chosen one, and takes them. Returns none
+// if the right side won't do.
+pub fn draft_for(chosen: Vector, plan: Plan, form: SimpleForm, steps: [Step]) -> Draft? {
+  var draft = Draft.new(try start_for(try before_steps(chosen, steps), form), plan.max_entry)
+  for step in steps {
+    if step is :rows(move) and not draft.make_move(move) { return none }
+  }
 
-  // The moves may have been chosen by a right side that was rounded.
-  if moves.all(move => draft.make_move(move)) and draft.is_within_limit() { draft } else { none }
+  // The steps may have been picked by a right side that was rounded.
+  if not draft.is_within_limit() { return none }
+  if prints_solution(draft.matrix.column(plan.columns), chosen) { none } else { draft }
 }
 
-fn before_moves(solution: Vector, moves: [Operation]) -> Vector? {
-  column = Matrix.of(solution.map(value => [value])) else panic("a system has unknowns")
-  first = column.undo(moves.map(move => Step.rows(move))) catch _ { return none }
-  first.column(0)
+// Only a step on columns changes a solution, and it does so as its counterpart changes the rows.
+fn before_steps(chosen: Vector, steps: [Step]) -> Vector? {
+  var column = Matrix.of(chosen.map(entry => [entry])) else panic("a system has unknowns")
+  for step in reverse steps {
+    :columns(operation) = step else continue
+    column.take_step(:rows(operation.counterpart().inverse())) catch _ { return none }
+  }
+
+  column.column(0)
 }
 
 // A right side of zeros gives a solution away, so only the rank or the solution may force one.

@@ -26,23 +26,12 @@ pub fn scramble(plan: Plan, form: SimpleForm, edit rng: Rng) -> Draft? {
   if is_hidden { draft } else { none }
 }
 
-// Does the same for coefficients alone, leaving room within the limit for the right side that a
-// solution will give them. Shuffling their columns would change that, so it comes first.
-//
-// This can take long, so it adds its draft's effort to the total, whatever comes of it.
-pub fn scramble_toward(
-  chosen: Vector,
-  plan: Plan,
-  form: SimpleForm,
-  edit rng: Rng,
-  edit effort: Int,
-) -> Draft? {
-  var draft = Draft.new(form, plan.max_entry, awaited: chosen)
-  is_hidden = shuffle(edit draft, plan, edit rng)
+// Does the same for coefficients alone, whose draft leaves room for the right side of a chosen
+// solution. Shuffling their columns would change that right side, so it comes first.
+pub fn scramble_toward(edit draft: Draft, plan: Plan, edit rng: Rng) -> Bool {
+  shuffle(edit draft, plan, edit rng)
     and shrink(edit draft, edit rng)
     and mix(edit draft, plan, edit rng)
-  effort += draft.effort
-  if is_hidden { draft } else { none }
 }
 
 // Brings a form that starts beyond the limit within it. Returns false if it gets stuck.

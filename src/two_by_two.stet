@@ -41,8 +41,8 @@ pub fn pick_from_list(chosen: Vector, plan: Plan, edit rng: Rng) -> Draft? {
     if simplest.size >= enough_systems { pairs = simplest }
   }
 
-  (form, moves) = origin_of(try rng.choice(pairs), plan)
-  draft_for(chosen, plan, form, moves) else panic("a listed system is small, and meets the rules")
+  (form, steps) = origin_of(try rng.choice(pairs), plan)
+  draft_for(chosen, plan, form, steps) else panic("a listed system is small, and meets the rules")
 }
 
 fn all_pairs(chosen: Vector, plan: Plan) -> List<Pair> {
@@ -88,13 +88,13 @@ fn hides_answer(first: Equation, second: Equation, chosen: Vector, plan: Plan) -
     and (plan.rank == 2 or is_free_of_giveaways([[first.a, first.b], [second.a, second.b]], plan))
 }
 
-// Returns a simple form, and the moves that lead from it to the pair's coefficients.
-fn origin_of(pair: Pair, plan: Plan) -> (SimpleForm, List<Operation>) {
+// Returns a simple form, and the steps that lead from it to the pair's coefficients.
+fn origin_of(pair: Pair, plan: Plan) -> (SimpleForm, List<Step>) {
   (first, second) = pair
   coefficients = Matrix.of([[first.a, first.b], [second.a, second.b]]) else panic("it's 2 by 2")
   values = plan.eigenvalues else {
-    moves = moves_to(first.a, second.a)
-    return (form_of(undone(coefficients, moves.map(move => Step.rows(move))), plan.rank), moves)
+    steps = moves_to(first.a, second.a).map(move => Step.rows(move))
+    return (form_of(undone(coefficients, steps), plan.rank), steps)
   }
 
   // A matrix is triangular if it has the eigenvector (1, 0). Zero goes last, as in any other form.
@@ -103,7 +103,7 @@ fn origin_of(pair: Pair, plan: Plan) -> (SimpleForm, List<Operation>) {
   moves = moves_to(first.b, order[0].value - first.a)
   steps = moves.flat_map(move => [Step.rows(move), Step.columns(move.counterpart())])
   triangle = EigenForm.of(undone(coefficients, steps), order) else panic("the entries are small")
-  (SimpleForm.with_eigenvalues(triangle, values, plan.rank), moves)
+  (SimpleForm.with_eigenvalues(triangle, values, plan.rank), steps)
 }
 
 fn undone(coefficients: Matrix, steps: [Step]) -> Matrix {
