@@ -24,7 +24,7 @@ pub type Draft {
 
 pub fn Draft.new(form: SimpleForm, max_entry: Int, awaited: Vector? = none) -> Draft {
   var vectors = form.answer.eigenspaces.flat_map(space => space.vectors)
-  if not vectors.is_empty() and form.solution is some(solution) { vectors.push(solution) }
+  if form.needs_column_steps and form.solution is some(solution) { vectors.push(solution) }
   var carried = Matrix.zeros(form.matrix.rows.size, vectors.size)
   for column, vector in vectors {
     for row, entry in vector { carried.set(row, column, entry) }
@@ -38,8 +38,6 @@ fn side_for(matrix: Matrix, awaited: Vector?) -> List<F64> {
   solution = awaited else return []
   matrix.rows.map(row => checked_dot(row, solution).map(sum => F64(sum)) else F64.infinity())
 }
-
-pub fn Draft.keeps_eigenvalues(self) -> Bool { @carried.width > 0 }
 
 pub fn Draft.is_within_limit(self) -> Bool {
   @matrix.is_within(@max_entry)
@@ -94,7 +92,7 @@ pub fn Draft.answer(self) -> Answer {
 
 pub fn Draft.solution(self) -> Vector? {
   first = try @form.solution
-  if @keeps_eigenvalues() { @carried.column(@carried.width - 1) } else { first }
+  if @form.needs_column_steps { @carried.column(@carried.width - 1) } else { first }
 }
 
 fn with_positive_lead(vector: [Int]) -> Vector {
@@ -104,7 +102,7 @@ fn with_positive_lead(vector: [Int]) -> Vector {
 
 fn Draft.take_steps_of(edit self, operation: Operation) {
   @record(:rows(operation))
-  if @keeps_eigenvalues() { @record(:columns(operation.counterpart())) }
+  if @form.needs_column_steps { @record(:columns(operation.counterpart())) }
   @carried.take_step(:rows(operation))
 }
 
@@ -133,14 +131,14 @@ fn Draft.excess_after(edit self, target: Size, source: Size, times: Int) -> F64 
   gained = @matrix.rows[source]
   for at, entry in gaining {
     var after = entry + i128(times) * gained[at]
-    if at == source and @keeps_eigenvalues() {
+    if at == source and @form.needs_column_steps {
       after -= times * (gaining[target] + i128(times) * gained[target])
     }
 
     sum += @excess(after)
   }
 
-  if @keeps_eigenvalues() {
+  if @form.needs_column_steps {
     for at, entry in @carried.rows[target] {
       sum += @excess(entry + i128(times) * @carried.rows[source][at])
     }

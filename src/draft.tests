@@ -10,7 +10,8 @@ fn diagonal(first: Int, second: Int, max_entry: Int, awaited: Vector? = none) ->
 
   determinant = Integer.from_int(first).mul_int(second)
   answer = Answer { rank: 2, determinant, null_space: [], eigenspaces }
-  Draft.new(SimpleForm { matrix: matrix_of([[first, 0], [0, second]]), answer }, max_entry, awaited)
+  matrix = matrix_of([[first, 0], [0, second]])
+  Draft.new(SimpleForm { matrix, answer, needs_column_steps: true }, max_entry, awaited)
 }
 
 test "a move keeps the eigenvalues, and carries the eigenvectors along" {

@@ -36,7 +36,7 @@ pub fn scramble_toward(edit draft: Draft, plan: Plan, edit rng: Rng) -> Bool {
 
 // Brings a form that starts beyond the limit within it. Returns false if it gets stuck.
 fn shrink(edit draft: Draft, edit rng: Rng) -> Bool {
-  if draft.keeps_eigenvalues() and not draft.is_within_limit() { wander(edit draft, edit rng) }
+  if draft.form.needs_column_steps and not draft.is_within_limit() { wander(edit draft, edit rng) }
 
   var rows = List.filled_by(draft.matrix.rows.size, row => row)
   for _ in 0..shrink_rounds {
@@ -46,7 +46,7 @@ fn shrink(edit draft: Draft, edit rng: Rng) -> Bool {
       if draft.is_within_limit() { return true }
       for source in rows {
         if source == target { continue }
-        if draft.keeps_eigenvalues() {
+        if draft.form.needs_column_steps {
           spread(edit draft, target, source)
         } else {
           shorten(edit draft, target, source)
@@ -134,7 +134,7 @@ fn is_exposed(draft: Draft, row: Int, plan: Plan) -> Bool {
 
   // A row that's left from a reduced form is a line of the answer.
   entries = draft.matrix.rows[row][..plan.columns]
-  is_reduced = not plan.is_invertible() and not draft.keeps_eigenvalues()
+  is_reduced = not plan.is_invertible() and not draft.form.needs_column_steps
   is_reduced
     and plan.rank > 1
     and draft.form.matrix.rows.any(reduced => is_multiple(reduced[..plan.columns], entries))
@@ -163,7 +163,7 @@ fn is_pointless(draft: Draft, target: Size, source: Size) -> Bool {
 // Changes the rows' order and signs, so that their places say nothing about the simple form.
 fn shuffle(edit draft: Draft, plan: Plan, edit rng: Rng) -> Bool {
   // On rows alone each move negates the determinant, so the last has to make their number even.
-  needs_even_count = plan.is_invertible() and not draft.keeps_eigenvalues()
+  needs_even_count = plan.is_invertible() and not draft.form.needs_column_steps
   var moves = List<Operation>()
   for row in 0..plan.rows {
     other = rng.between(row, plan.rows - 1)

@@ -16,6 +16,8 @@ pub data SimpleForm {
   solution: Vector? = none,
   // Moves to make before any others, since the search wouldn't find them.
   opening: List<Operation> = [],
+  // Whether each step on rows has to be followed by one on columns, to restore the eigenvalues.
+  needs_column_steps: Bool = false,
 }
 
 // Returns none if the form that it drew needs a number that's too large for an Int. The right side
@@ -34,7 +36,7 @@ pub fn SimpleForm.solved_by(self, solution: Vector) -> SimpleForm? {
     matrix.set(row, @matrix.width, try Int.of(try checked_dot(entries, solution)))
   }
 
-  SimpleForm { matrix, answer: @answer, solution, opening: @opening }
+  SimpleForm { ..self, matrix, solution }
 }
 
 // Picks a solution, and works the right side out from it. Returns none if that won't do.
@@ -83,7 +85,7 @@ pub fn SimpleForm.with_eigenvalues(take form: EigenForm, values: [Int], rank: In
   EigenForm { matrix, eigenspaces } = take form
   null_space = eigenspaces.first_where(space => space.value == 0)?.vectors else []
   answer = Answer { rank, determinant: product_of(values), null_space, eigenspaces }
-  SimpleForm { matrix, answer }
+  SimpleForm { matrix, answer, needs_column_steps: true }
 }
 
 // Draws a reduced row echelon form, whose pivots are in its first columns.
