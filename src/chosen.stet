@@ -18,13 +18,13 @@ pub fn scramble_for(chosen: Vector, plan: Plan, form: SimpleForm, edit rng: Rng)
 // Gives a form the solution that these steps turn into the chosen one, and takes them. Returns none
 // if the right side won't do.
 pub fn draft_for(chosen: Vector, plan: Plan, form: SimpleForm, steps: [Step]) -> Draft? {
-  var draft = Draft.new(try start_for(try before_steps(chosen, steps), form), plan.max_entry)
+  var draft = Draft.new(try start_for(try before_steps(chosen, steps), form))
   for step in steps {
     if step is :rows(move) and not draft.make_move(move) { return none }
   }
 
   // The steps may have been picked by a right side that was rounded.
-  if not draft.is_within_limit() { return none }
+  if not draft.is_within(plan.max_entry) { return none }
   if prints_solution(draft.matrix.column(plan.columns), chosen) { none } else { draft }
 }
 

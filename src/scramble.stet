@@ -2,10 +2,10 @@
 import random { Rng }
 import ./draft { Draft }
 import ./giveaway { is_giveaway, is_multiple }
-import ./matrix { Vector }
 import ./plan { Plan }
 import ./simple_form { SimpleForm }
 import ./step { Operation }
+import ./trial { Trial }
 
 // A row gains these multiples of another. Small ones keep the steps easy to follow by hand.
 const multiples = [1, -1, 1, -1, 2, -2, 3, -3]
@@ -18,57 +18,59 @@ const most_wandering = 3
 
 // Returns none if this form couldn't be hidden within the limit, though another might be.
 pub fn scramble(plan: Plan, form: SimpleForm, edit rng: Rng) -> Draft? {
-  var draft = Draft.new(form, plan.max_entry)
-  is_hidden = form.opening.all(move => draft.make_move(move))
-    and shrink(edit draft, edit rng)
-    and mix(edit draft, plan, edit rng)
-    and shuffle(edit draft, plan, edit rng)
-  if is_hidden { draft } else { none }
+  var trial = Trial.new(form, plan.max_entry)
+  is_hidden = form.opening.all(move => trial.make_move(move))
+    and shrink(edit trial, edit rng)
+    and mix(edit trial, plan, edit rng)
+    and shuffle(edit trial, plan, edit rng)
+  if is_hidden { trial.into_draft() } else { none }
 }
 
-// Does the same for coefficients alone, whose draft leaves room for the right side of a chosen
+// Does the same for coefficients alone, whose trial leaves room for the right side of a chosen
 // solution. Shuffling their columns would change that right side, so it comes first.
-pub fn scramble_toward(edit draft: Draft, plan: Plan, edit rng: Rng) -> Bool {
-  shuffle(edit draft, plan, edit rng)
-    and shrink(edit draft, edit rng)
-    and mix(edit draft, plan, edit rng)
+pub fn scramble_toward(edit trial: Trial, plan: Plan, edit rng: Rng) -> Bool {
+  shuffle(edit trial, plan, edit rng)
+    and shrink(edit trial, edit rng)
+    and mix(edit trial, plan, edit rng)
 }
 
 // Brings a form that starts beyond the limit within it. Returns false if it gets stuck.
-fn shrink(edit draft: Draft, edit rng: Rng) -> Bool {
-  if draft.form.needs_column_steps and not draft.is_within_limit() { wander(edit draft, edit rng) }
+fn shrink(edit trial: Trial, edit rng: Rng) -> Bool {
+  if trial.draft.form.needs_column_steps and not trial.is_within_limit() {
+    wander(edit trial, edit rng)
+  }
 
-  var rows = List.filled_by(draft.matrix.rows.size, row => row)
+  var rows = List.filled_by(trial.draft.matrix.rows.size, row => row)
   for _ in 0..shrink_rounds {
-    steps_before = draft.steps.size
+    steps_before = trial.draft.steps.size
     rng.shuffle(edit rows)
     for target in rows {
-      if draft.is_within_limit() { return true }
+      if trial.is_within_limit() { return true }
       for source in rows {
         if source == target { continue }
-        if draft.form.needs_column_steps {
-          spread(edit draft, target, source)
+        if trial.draft.form.needs_column_steps {
+          trial.add_toward_limit(target, source)
         } else {
-          shorten(edit draft, target, source)
+          shorten(edit trial, target, source)
         }
       }
     }
 
-    if draft.steps.size == steps_before { break }
+    if trial.draft.steps.size == steps_before { break }
   }
 
-  draft.is_within_limit()
+  trial.is_within_limit()
 }
 
 // Makes a few additions whatever they do to the entries. The way down to some matrices starts by
 // going up, as it does from the eigenvalues 15 and 0 to [[6, 6], [9, 9]].
-fn wander(edit draft: Draft, edit rng: Rng) {
-  height = draft.matrix.rows.size
+fn wander(edit trial: Trial, edit rng: Rng) {
+  height = trial.draft.matrix.rows.size
   if height == 1 { return }
 
   for _ in 0..rng.between(0, most_wandering) {
     target = rng.below(height)
-    _ = draft.make_move(:add(target, other_row(target, height, edit rng), small_multiple(edit rng)))
+    _ = trial.make_move(:add(target, other_row(target, height, edit rng), small_multiple(edit rng)))
   }
 }
 
@@ -78,24 +80,14 @@ fn other_row(row: Size, height: Size, edit rng: Rng) -> Size {
 
 fn small_multiple(edit rng: Rng) -> Int { multiples[rng.below(multiples.size)] }
 
-// Makes a small addition that brings the entries nearer to the limit, if there is one.
-fn spread(edit draft: Draft, target: Size, source: Size) {
-  before = draft.excess_around(target, source)
-  if before == 0.0 { return }
-
-  for times in [1, -1, 2, -2, 3, -3] {
-    if draft.try_addition(target, source, times, after => after < before) { return }
-  }
-}
-
 // Adds the multiple of the source row that leaves the target shortest. Floats only choose the step,
 // which is then taken exactly.
-fn shorten(edit draft: Draft, target: Size, source: Size) {
-  along = draft.matrix.rows[source]
-  overlap = rough_dot(draft.matrix.rows[target], along) / rough_dot(along, along)
+fn shorten(edit trial: Trial, target: Size, source: Size) {
+  along = trial.draft.matrix.rows[source]
+  overlap = rough_dot(trial.draft.matrix.rows[target], along) / rough_dot(along, along)
   if overlap.abs() > 0.5
       and overlap.round().to_int(-Int.max_value(), Int.max_value()) is some(times) {
-    _ = draft.make_move(:add(target, source, -times))
+    _ = trial.make_move(:add(target, source, -times))
   }
 }
 
@@ -106,21 +98,21 @@ fn rough_dot(first: [Int], second: [Int]) -> F64 {
 }
 
 // Adds rows to each other until none gives anything away. Returns false if some still do.
-fn mix(edit draft: Draft, plan: Plan, edit rng: Rng) -> Bool {
+fn mix(edit trial: Trial, plan: Plan, edit rng: Rng) -> Bool {
   var rows = List.filled_by(plan.rows, row => row)
 
   // Each round can double the number of rows that a row is made from.
   for _ in 0..(plan.rows - 1).bit_width() + 1 {
     rng.shuffle(edit rows)
-    for row in rows { add_to(edit draft, row, edit rng) }
+    for row in rows { add_to(edit trial, row, edit rng) }
   }
 
   for _ in 0..repair_rounds {
     var is_hidden = true
     for row in rows {
-      if not is_exposed(draft, row, plan) { continue }
+      if not is_exposed(trial.draft, row, plan) { continue }
       is_hidden = false
-      add_to(edit draft, row, edit rng)
+      add_to(edit trial, row, edit rng)
     }
 
     if is_hidden { return true }
@@ -141,15 +133,15 @@ fn is_exposed(draft: Draft, row: Int, plan: Plan) -> Bool {
 }
 
 // Adds a multiple of another row to this one, if it finds one that stays within the limit.
-fn add_to(edit draft: Draft, target: Size, edit rng: Rng) {
-  height = draft.matrix.rows.size
+fn add_to(edit trial: Trial, target: Size, edit rng: Rng) {
+  height = trial.draft.matrix.rows.size
   if height == 1 { return }
 
   for _ in 0..tries_per_row {
     source = other_row(target, height, edit rng)
-    if is_pointless(draft, target, source) { continue }
+    if is_pointless(trial.draft, target, source) { continue }
     times = small_multiple(edit rng)
-    if draft.try_addition(target, source, times, after => after == 0.0) { return }
+    if trial.add_within_limit(target, source, times) { return }
   }
 }
 
@@ -161,9 +153,9 @@ fn is_pointless(draft: Draft, target: Size, source: Size) -> Bool {
 }
 
 // Changes the rows' order and signs, so that their places say nothing about the simple form.
-fn shuffle(edit draft: Draft, plan: Plan, edit rng: Rng) -> Bool {
+fn shuffle(edit trial: Trial, plan: Plan, edit rng: Rng) -> Bool {
   // On rows alone each move negates the determinant, so the last has to make their number even.
-  needs_even_count = plan.is_invertible() and not draft.form.needs_column_steps
+  needs_even_count = plan.is_invertible() and not trial.draft.form.needs_column_steps
   var moves = List<Operation>()
   for row in 0..plan.rows {
     other = rng.between(row, plan.rows - 1)
@@ -174,5 +166,5 @@ fn shuffle(edit draft: Draft, plan: Plan, edit rng: Rng) -> Bool {
     if negates { moves.push(:negate(row)) }
   }
 
-  moves.all(move => draft.make_move(move))
+  moves.all(move => trial.make_move(move))
 }

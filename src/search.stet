@@ -6,6 +6,7 @@ import ./draft { Draft }
 import ./matrix { Vector }
 import ./plan { Plan }
 import ./scramble { scramble, scramble_toward }
+import ./trial { Trial }
 import ./two_by_two { is_listable, pick_from_list }
 
 // Returns none if the search gives up.
@@ -52,9 +53,9 @@ const effort_per_attempt = 250_000
 fn draw_right_side_last(chosen: Vector, plan: Plan, max_attempts: Size, edit rng: Rng) -> Draft? {
   var attempts = Attempts.new(max_attempts), effort = 0
   while attempts.next_form(plan, edit rng) is some(form) {
-    var trial = Draft.new(form, plan.max_entry, awaited: chosen)
+    var trial = Trial.new(form, plan.max_entry, chosen)
     if scramble_toward(edit trial, plan, edit rng)
-        and draft_for(chosen, plan, trial.form, trial.steps) is some(draft) {
+        and draft_for(chosen, plan, form, trial.draft.steps) is some(draft) {
       attempts.keep(draft, plan)
     }
 
