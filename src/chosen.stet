@@ -1,7 +1,7 @@
 // Scrambles a form into a system that has the solution that the caller chose.
 import random { Rng }
 import ./draft { Draft }
-import ./giveaway { prints_solution }
+import ./giveaway { is_needlessly_zero, prints_solution }
 import ./matrix { Matrix, Vector }
 import ./plan { Plan }
 import ./scramble { scramble }
@@ -11,14 +11,14 @@ import ./step { Step }
 // Gives a form the chosen solution, and scrambles it. The form has no right side yet, and needs no
 // steps on columns. Returns none if it won't do, though another might.
 pub fn scramble_for(chosen: Vector, plan: Plan, form: SimpleForm, edit rng: Rng) -> Draft? {
-  draft = try scramble(plan, try start_for(chosen, form), edit rng)
+  draft = try scramble(plan, try start_for(chosen, plan, form), edit rng)
   if prints_solution(draft.matrix.column(plan.columns), chosen) { none } else { draft }
 }
 
 // Gives a form the solution that these steps turn into the chosen one, and takes them. Returns none
 // if the right side won't do.
 pub fn draft_for(chosen: Vector, plan: Plan, form: SimpleForm, steps: [Step]) -> Draft? {
-  var draft = Draft.new(try start_for(try before_steps(chosen, steps), form))
+  var draft = Draft.new(try start_for(try before_steps(chosen, steps), plan, form))
   for step in steps {
     if step is :rows(move) and not draft.make_move(move) { return none }
   }
@@ -39,13 +39,8 @@ fn before_steps(chosen: Vector, steps: [Step]) -> Vector? {
   column.column(0)
 }
 
-// A right side of zeros gives a solution away, so only the rank or the solution may force one.
-fn start_for(solution: Vector, form: SimpleForm) -> SimpleForm? {
+// No step could change a right side of zeros, so one is turned down before any is taken.
+fn start_for(solution: Vector, plan: Plan, form: SimpleForm) -> SimpleForm? {
   start = try form.solved_by(solution)
-  is_forced = form.answer.rank == 0 or solution.all(value => value == 0)
-  if is_forced or start.matrix.column(solution.size).any(entry => entry != 0) {
-    start
-  } else {
-    none
-  }
+  if is_needlessly_zero(start.matrix.column(plan.columns), plan) { none } else { start }
 }

@@ -1,4 +1,4 @@
-// Spots the rows that would let a student skip the work.
+// Spots the rows, columns and right sides that would let a student skip the work.
 import ./matrix { Vector }
 import ./meaning { are_unalike, differ, has_no_giveaways, hides_row }
 import ./plan { Plan }
@@ -60,11 +60,20 @@ pub fn is_multiple(first: [Int], second: [Int]) -> Bool {
     and first.size.all_below(at => i128(first[at]) * second[lead] == i128(second[at]) * first[lead])
 }
 
+// A right side of zeros is a giveaway, and only rank 0 or a chosen solution of zeros forces one.
+pub fn is_needlessly_zero(right_side: [Int], plan: Plan) -> Bool {
+  are_zeros(right_side)
+    and plan.rank > 0
+    and not (plan.chosen is some(chosen) and are_zeros(chosen))
+}
+
 // Whether a student could copy the chosen solution from the right side. Zeros force that, and so
 // can a single number.
 pub fn prints_solution(right_side: [Int], chosen: [Int]) -> Bool {
-  right_side == chosen and chosen.size > 1 and chosen.any(value => value != 0)
+  right_side == chosen and chosen.size > 1 and not are_zeros(chosen)
 }
+
+fn are_zeros(entries: [Int]) -> Bool { entries.all(entry => entry == 0) }
 
 // Whether a column is blank apart from its diagonal entry, which then has to be an eigenvalue.
 pub fn has_bare_column(rows: [Vector]) -> Bool {

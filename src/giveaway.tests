@@ -40,3 +40,11 @@ test "a matrix is free of giveaways only if all its rows are" {
   expect not is_free_of_giveaways([[1, 2], [3, 4], each([0, 6], [6, 8], [5])], plan)
   expect not is_free_of_giveaways([[1, 2], [3, 4]], plan)
 }
+
+test "a right side of zeros is a giveaway, unless the rank or the chosen solution forces it" {
+  request = Request { rows: 2, columns: 2, max_entry: 9 }
+  plan = Plan.of(request, :exactly_one, each(none, [0, 1]))
+  expect is_needlessly_zero([0, 0], plan) and not is_needlessly_zero([0, 1], plan)
+  expect not is_needlessly_zero([0, 0], Plan.of(request, :exactly_one, [0, 0]))
+  expect not is_needlessly_zero([0, 0], Plan.of(Request { ..request, rank: 0 }, :infinitely_many))
+}

@@ -4,6 +4,7 @@ import ./answer { Answer }
 import ./chain_form { chain_form }
 import ./dice { Dice }
 import ./eigen_form { EigenForm }
+import ./giveaway { is_needlessly_zero }
 import ./matrix { Matrix, Vector, checked_dot }
 import ./plan { Plan }
 import ./spectrum { product_of, spectrum_of }
@@ -21,7 +22,7 @@ pub data SimpleForm {
 }
 
 // Returns none if the form that it drew needs a number that's too large for an Int. The right side
-// for a chosen solution is left for `scramble_for` to add.
+// for a chosen solution is left for chosen.stet to add.
 pub fn SimpleForm.draw(plan: Plan, edit dice: Dice) -> SimpleForm? {
   form = try left_side(plan, edit dice)
   if plan.solutions is none or plan.chosen is not none { return form }
@@ -53,8 +54,8 @@ fn with_right_side(form: SimpleForm, plan: Plan, edit dice: Dice) -> SimpleForm?
     return solved
   }
 
-  // Free unknowns can cancel the rest, and a right side of zeros gives a solution away.
-  if uses_free and solved.matrix.column(plan.columns).all(entry => entry == 0) { return none }
+  // Free unknowns can cancel the rest.
+  if uses_free and is_needlessly_zero(solved.matrix.column(plan.columns), plan) { return none }
   solved
 }
 

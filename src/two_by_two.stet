@@ -7,7 +7,7 @@ import ./answer { Answer }
 import ./chosen { draft_for }
 import ./draft { Draft }
 import ./eigen_form { EigenForm }
-import ./giveaway { is_free_of_giveaways, prints_solution }
+import ./giveaway { is_free_of_giveaways, is_needlessly_zero, prints_solution }
 import ./matrix { Matrix, Vector }
 import ./plan { Plan }
 import ./simple_form { SimpleForm }
@@ -83,8 +83,9 @@ fn determinant_range(plan: Plan) -> (Int, Int) {
 }
 
 fn hides_answer(first: Equation, second: Equation, chosen: Vector, plan: Plan) -> Bool {
-  (first.side != 0 or second.side != 0 or chosen.all(value => value == 0))
-    and not prints_solution([first.side, second.side], chosen)
+  right_side = [first.side, second.side]
+  not is_needlessly_zero(right_side, plan)
+    and not prints_solution(right_side, chosen)
     and (plan.rank == 2 or is_free_of_giveaways([[first.a, first.b], [second.a, second.b]], plan))
 }
 
