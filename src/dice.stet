@@ -4,6 +4,10 @@ import random { Rng }
 // Numbers up to this are easy to work with by hand, so a generous limit doesn't bring larger ones.
 const largest_tidy = 5
 
+// A determinant that wasn't asked for is a tidy number, times no more than this.
+const largest_scale = 2
+pub const largest_determinant = largest_tidy * largest_scale
+
 // By this many attempts, the usual kind of form has probably met an obstacle and not just bad luck.
 const late_attempt = 50
 
@@ -35,6 +39,8 @@ pub fn Dice.sign(edit self) -> Int {
 }
 
 pub fn Dice.nonzero(edit self) -> Int { @sign() * @rng.between(1, @largest) }
+
+pub fn Dice.determinant(edit self) -> Int { @nonzero() * (1 + @below(largest_scale)) }
 
 pub fn Dice.entry(edit self) -> Int {
   if @rng.chance(@zero_chance) { 0 } else { @nonzero() }

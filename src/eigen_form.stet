@@ -9,10 +9,14 @@ pub data EigenForm { matrix: Matrix, eigenspaces: List<Eigenspace> }
 
 // Returns none if an eigenvector of the form that it drew is too large for an Int.
 pub fn EigenForm.draw(spectrum: [Eigenvalue], edit dice: Dice) -> EigenForm? {
-  // Zero goes last, so that a singular form ends with a row of zeros.
-  var order = dice.shuffled(spectrum)
-  order.sort_by(eigenvalue => eigenvalue.value == 0)
+  order = with_zero_last(dice.shuffled(spectrum))
   EigenForm.of(triangle(order, edit dice), order)
+}
+
+// Zero goes last on a form's diagonal, so that a singular form ends with a row of zeros.
+pub fn with_zero_last(take spectrum: List<Eigenvalue>) -> List<Eigenvalue> {
+  spectrum.sort_by(eigenvalue => eigenvalue.value == 0)
+  spectrum
 }
 
 // Finds the eigenvectors of a triangular matrix that has a block for each eigenvalue, in this

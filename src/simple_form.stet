@@ -112,7 +112,7 @@ fn reduced_form(plan: Plan, edit dice: Dice) -> SimpleForm {
 // Draws a triangular form whose diagonal multiplies to the determinant. Above each pivot are
 // remainders of it. Without those, row steps would leave its whole column a multiple of the pivot.
 fn hermite_form(plan: Plan, edit dice: Dice) -> SimpleForm {
-  determinant = plan.determinant else dice.nonzero() * (1 + dice.below(2))
+  determinant = plan.determinant else dice.determinant()
   var matrix = Matrix.zeros(plan.rows, plan.columns)
   for column, pivot in factors(determinant, plan.rows, edit dice) {
     matrix.set(column, column, pivot)

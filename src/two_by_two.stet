@@ -5,8 +5,9 @@ import big { Integer }
 import random { Rng }
 import ./answer { Answer }
 import ./chosen { draft_for }
+import ./dice { largest_determinant }
 import ./draft { Draft }
-import ./eigen_form { EigenForm }
+import ./eigen_form { EigenForm, with_zero_last }
 import ./giveaway { is_free_of_giveaways, is_needlessly_zero, prints_solution }
 import ./matrix { Matrix, Vector }
 import ./plan { Plan }
@@ -16,9 +17,6 @@ import ./step { Operation, Step }
 
 // The time that a list takes grows with the fourth power of the limit.
 const largest_limit = 20
-
-// A determinant that wasn't asked for is no larger than this, as it is in any other simple form.
-const largest_determinant = 10
 
 // With this many systems to pick from, none comes on more than 40 seeds of 100.
 const enough_systems = 6
@@ -98,9 +96,8 @@ fn origin_of(pair: Pair, plan: Plan) -> (SimpleForm, List<Step>) {
     return (form_of(undone(coefficients, steps), plan.rank), steps)
   }
 
-  // A matrix is triangular if it has the eigenvector (1, 0). Zero goes last, as in any other form.
-  var order = spectrum_of(values, plan.rank)
-  order.sort_by(eigenvalue => eigenvalue.value == 0)
+  // A matrix is triangular if it has the eigenvector (1, 0).
+  order = with_zero_last(spectrum_of(values, plan.rank))
   moves = moves_to(first.b, order[0].value - first.a)
   steps = moves.flat_map(move => [Step.rows(move), Step.columns(move.counterpart())])
   triangle = EigenForm.of(undone(coefficients, steps), order) else panic("the entries are small")
