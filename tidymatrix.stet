@@ -168,13 +168,13 @@ pub fn draw_system(
     solves(result.augmented, found, wanted.max_entry)
   }
 
-  claim if succeeds and solution is some(given) {
-    result.solution == given and solves(result.augmented, given, wanted.max_entry)
+  claim if succeeds and solution is some(chosen) {
+    result.solution == chosen and solves(result.augmented, chosen, wanted.max_entry)
   }
 
   // Nobody can copy the solution that was chosen off the page.
-  claim if succeeds and solution is some(given) and given.size > 1 and not is_all_zeros(given) {
-    not has_right_side(result.augmented, given)
+  claim if succeeds and solution is some(chosen) and chosen.size > 1 and not is_all_zeros(chosen) {
+    not has_right_side(result.augmented, chosen)
   }
 
   claim if every rank: Int { not allows_rank(wanted, solutions, rank) } { fails Contradiction }

@@ -82,8 +82,8 @@ pub fn audited_system(draft: Draft, wanted: Request, count: Solutions, plan: Pla
     plan,
   )
   claim plan.chosen is none or result.solution == plan.chosen
-  claim if plan.chosen is some(given) and given.size > 1 and not is_all_zeros(given) {
-    not has_right_side(result.augmented, given)
+  claim if plan.chosen is some(chosen) and chosen.size > 1 and not is_all_zeros(chosen) {
+    not has_right_side(result.augmented, chosen)
   }
 
   claim result.answer.rank == 0
@@ -97,7 +97,7 @@ pub fn audited_system(draft: Draft, wanted: Request, count: Solutions, plan: Pla
 
   problem = audited_problem(draft, wanted, plan)
   forces_zeros =
-    problem.answer.rank == 0 or (plan.chosen is some(values) and values.all(value => value == 0))
+    problem.answer.rank == 0 or (plan.chosen is some(chosen) and chosen.all(entry => entry == 0))
   if not forces_zeros and problem.matrix.rows.all(row => row[wanted.columns] == 0) {
     panic("a right side is only zeros at rank 0, or for a chosen solution of zeros")
   }
@@ -117,7 +117,7 @@ pub fn audited_system(draft: Draft, wanted: Request, count: Solutions, plan: Pla
 
   Problem { matrix, answer, simple_form, steps } = take problem
   system = System { augmented: matrix, solution, answer, simple_form, steps }
-  if plan.chosen is some(values) and prints_solution(system.right_side(), values) {
+  if plan.chosen is some(chosen) and prints_solution(system.right_side(), chosen) {
     panic("a draft whose right side is the chosen solution is thrown away")
   }
 

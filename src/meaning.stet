@@ -34,14 +34,14 @@ pub spec fn has_nonzero_right_side(augmented: Matrix) -> Bool {
   any row in 0..augmented.rows.size { entry_at(augmented, row, augmented.width - 1) != 0 }
 }
 
-pub spec fn has_right_side(augmented: Matrix, values: [Int]) -> Bool {
-  values.size == augmented.rows.size
-    and every row, value in values { entry_at(augmented, row, augmented.width - 1) == value }
+pub spec fn has_right_side(augmented: Matrix, entries: [Int]) -> Bool {
+  entries.size == augmented.rows.size
+    and every row, entry in entries { entry_at(augmented, row, augmented.width - 1) == entry }
 }
 
 // A solution was chosen, and it sets every unknown to 0.
 pub spec fn is_all_zeros(chosen: Vector?) -> Bool {
-  chosen is some(values) and every value in values { value == 0 }
+  chosen is some(numbers) and every number in numbers { number == 0 }
 }
 
 pub spec fn stretches(matrix: Matrix, vector: [Int], factor: Int) -> Bool {

@@ -59,7 +59,7 @@ pub fn Plan.of(request: Request, solutions: Solutions? = none, chosen: Vector? =
     fail :determinant_beyond_limit
   }
 
-  if chosen is some(values) { check_chosen(values, request, solutions) }
+  if chosen is some(numbers) { check_chosen(numbers, request, solutions) }
 
   // Beside other eigenvalues, a low rank gives 0 more eigenvectors. Below 2 it forces giveaways.
   is_low_better = eigenvalues is some(values) and values.any(value => value != 0)
@@ -80,10 +80,10 @@ fn check_shape(request: Request) fails Contradiction {
   if request.eigenvalues is some(values) and values.size != rows { fail :eigenvalues_against_size }
 }
 
-fn check_chosen(values: [Int], request: Request, solutions: Solutions?) fails Contradiction {
+fn check_chosen(chosen: [Int], request: Request, solutions: Solutions?) fails Contradiction {
   if solutions == :no_solution { fail :solution_against_no_solution }
-  if values.size != request.columns { fail :solution_against_size }
-  if not are_within(values, request.max_entry) { fail :solution_beyond_limit }
+  if chosen.size != request.columns { fail :solution_against_size }
+  if not are_within(chosen, request.max_entry) { fail :solution_beyond_limit }
 }
 
 fn allowed_ranks(request: Request, solutions: Solutions?) -> Ranks fails Contradiction {

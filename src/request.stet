@@ -102,9 +102,9 @@ pub spec fn is_true_reason(
       determinant is some(asked) and rows >= 1 and not meets_hadamard(asked, rows, max_entry)
     :eigenvalues_beyond_limit => eigenvalues is some(values) and not meets_schur(values, max_entry)
     :solution_against_no_solution => chosen is not none and solutions == :no_solution
-    :solution_against_size => chosen is some(values) and values.size != columns
-    :solution_beyond_limit => chosen is some(values)
-      and any value in values { value < -max_entry or value > max_entry }
+    :solution_against_size => chosen is some(numbers) and numbers.size != columns
+    :solution_beyond_limit => chosen is some(numbers)
+      and any number in numbers { number < -max_entry or number > max_entry }
 
     // Each of the rest blames the property that rules out the last rank.
     :rank_out_of_range => request.rank is not none and not allows_a_rank(up_to_rank(request), none)

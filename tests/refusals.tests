@@ -34,10 +34,10 @@ fn reasons_about_chosen(
   chosen: Vector?,
 ) -> List<Contradiction> {
   var reasons = List<Contradiction>()
-  values = chosen else return reasons
+  numbers = chosen else return reasons
   if solutions == :no_solution { reasons.push(:solution_against_no_solution) }
-  if values.size != request.columns { reasons.push(:solution_against_size) }
-  if values.any(value => i128(value).abs() > request.max_entry) {
+  if numbers.size != request.columns { reasons.push(:solution_against_size) }
+  if numbers.any(number => i128(number).abs() > request.max_entry) {
     reasons.push(:solution_beyond_limit)
   }
 
