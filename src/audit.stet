@@ -9,7 +9,7 @@ import ./meaning {
   answer_holds, dot, has_no_giveaways, has_nonzero_right_side, has_right_side, has_size,
   has_unit_pivots, is_all_zeros, solves, stretches,
 }
-import ./origin { has_simple_start }
+import ./origin { are_pivots_one, has_simple_start }
 import ./plan { Plan }
 import ./problem { Problem, System }
 import ./promises { has_properties }
@@ -43,14 +43,12 @@ pub fn audited_problem(draft: Draft, wanted: Request, plan: Plan) -> Problem {
     panic("a form is drawn at the size and the rank that were planned")
   }
 
-  if not has_simple_start(
-    simple_form,
-    steps,
-    wanted,
-    answer.rank,
-    is_chosen: plan.chosen is not none,
-  ) {
+  if not has_simple_start(simple_form, steps, wanted, answer.rank) {
     panic("a form is simple, and is scrambled by steps that keep its answer")
+  }
+
+  if plan.chosen is none and not are_pivots_one(simple_form, wanted, answer.rank) {
+    panic("only a chosen solution gives a reduced form a pivot other than 1")
   }
 
   is_unscrambled = wanted.rows != 1 and answer.rank != 0 and matrix == simple_form

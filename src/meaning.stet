@@ -105,8 +105,8 @@ pub spec fn is_simple_start(form: Matrix, steps: [Step], wanted: Request, rank: 
   form.rows.size == rows and is_triangular(form, columns) and match wanted.eigenvalues {
     some(values) =>
       rows == columns and is_permutation(diagonal(form), values) and are_paired(steps, rows)
-    none =>
-      (rank == rows == columns or is_reduced(form, columns, rank)) and are_on_rows(steps, rows)
+    none => (rank == rows == columns or is_reduced_up_to_scale(form, columns, rank))
+      and are_on_rows(steps, rows)
   }
 }
 
@@ -116,9 +116,9 @@ pub spec fn is_triangular(form: Matrix, columns: Int) -> Bool {
   }
 }
 
-// The form is in reduced row echelon form, with its pivots in its first `rank` columns, except that
-// they needn't be 1.
-pub spec fn is_reduced(form: Matrix, columns: Int, rank: Int) -> Bool {
+// Dividing each row by its pivot would leave the form in reduced row echelon form, with its pivots
+// in its first `rank` columns.
+pub spec fn is_reduced_up_to_scale(form: Matrix, columns: Int, rank: Int) -> Bool {
   0 <= rank <= min(form.rows.size, columns) and every row in 0..form.rows.size {
     every column in 0..columns {
       entry = entry_at(form, row, column)

@@ -3,24 +3,16 @@ import ./algebra/eigenvalues { has_eigenvalues, pairs_keep_eigenvalues }
 import ./algebra/steps { follows_steps, left_part }
 import ./matrix { Matrix }
 import ./meaning {
-  are_on_rows, are_paired, diagonal, has_unit_pivots, is_reduced, is_simple_start, is_triangular,
+  are_on_rows, are_paired, diagonal, has_unit_pivots, is_reduced_up_to_scale, is_simple_start,
+  is_triangular,
 }
 import ./request { Request }
 import ./step { Step }
 
-// With a chosen solution, a reduced form's pivots needn't be 1.
-pub fn has_simple_start(
-  form: Matrix,
-  steps: [Step],
-  wanted: Request,
-  rank: Int,
-  is_chosen: Bool = false,
-) -> Bool {
+pub fn has_simple_start(form: Matrix, steps: [Step], wanted: Request, rank: Int) -> Bool {
   claim if result {
     is_simple_start(form, steps, wanted, rank) and 1 <= wanted.columns <= form.width
   }
-
-  claim if result and not is_chosen { has_unit_pivots(form, wanted, rank) }
 
   Request { rows, columns, .. } = wanted
   if form.rows.size != rows or not (1 <= columns <= form.width) { return false }
@@ -31,10 +23,17 @@ pub fn has_simple_start(
       and come_in_pairs(steps, rows)
   }
 
-  if not stay_on_rows(steps, rows) { return false }
-  if rank == rows == columns { return true }
-  starts_with_diagonal(form, columns, rank)
-    and (is_chosen or rank.all_below(at => form.rows[at][at] == 1))
+  stay_on_rows(steps, rows)
+    and (rank == rows == columns or starts_with_diagonal(form, columns, rank))
+}
+
+// Whether the pivots are 1, if the form is of the kind that has to be reduced.
+pub fn are_pivots_one(form: Matrix, wanted: Request, rank: Int) -> Bool {
+  claim if result { has_unit_pivots(form, wanted, rank) }
+
+  wanted.eigenvalues is not none
+    or rank == wanted.rows == wanted.columns
+    or rank.all_below(at => form.rows[at][at] == 1)
 }
 
 // Returns the matrix's eigenvalues, if the steps keep them and lead to it from a triangular form.
@@ -78,7 +77,7 @@ fn is_zero_below_diagonal(form: Matrix, columns: Size) -> Bool {
 // Whether the first `rank` columns have just their pivots, and the rows after those are zeros.
 fn starts_with_diagonal(form: Matrix, columns: Size, rank: Int) -> Bool {
   require columns <= form.width
-  claim if result { is_reduced(form, columns, rank) }
+  claim if result { is_reduced_up_to_scale(form, columns, rank) }
 
   0 <= rank <= min(form.rows.size, columns) and form.rows.size.all_below(row => {
     settled = if row < rank { rank } else { columns }

@@ -13,24 +13,27 @@ test "an invertible form has to be triangular, and of the right size" {
   expect not is_simple([[2], [0]], square, rank: 2)
 }
 
-test "any other form has to be reduced, apart from a right side" {
+test "any other form has to be reduced up to scale, apart from a right side" {
   expect is_simple([[1, 4], [0, 0]], square, rank: 1)
   expect is_simple([[1, 4, 2], [0, 0, 3]], square, rank: 1)
-  expect not is_simple([[2, 4], [0, 0]], square, rank: 1)
   expect not is_simple([[1, 4], [0, 1]], square, rank: 1)
   expect not is_simple([[1, 4], [0, 0]], square, rank: each(-1, 0, 3))
   expect not is_simple([[1, 4, 2], [0, 1, 3]], Request { ..square, columns: 3 }, rank: 2)
 }
 
-test "with a chosen solution, a pivot needn't be 1, but can't be 0" {
-  expect has_simple_start(matrix_of([[2, -1, -4], [0, 0, 0]]), [], square, rank: 1, is_chosen: true)
-  expect not has_simple_start(
-    matrix_of([[0, 1, 6], [0, 0, 0]]),
-    [],
-    square,
-    rank: 1,
-    is_chosen: true,
-  )
+test "a simple form's pivot needn't be 1, but can't be 0" {
+  expect is_simple([[2, -1, -4], [0, 0, 0]], square, rank: 1)
+  expect not is_simple([[0, 1, 6], [0, 0, 0]], square, rank: 1)
+}
+
+test "pivots of 1 are asked only of a form that has to be reduced" {
+  expect are_pivots_one(matrix_of([[1, 4], [0, 0]]), square, rank: 1)
+  expect are_pivots_one(matrix_of([[1, 4, 2], [0, 0, 3]]), square, rank: 1)
+  expect are_pivots_one(matrix_of([[2, 1], [0, 3]]), square, rank: 2)
+
+  scaled = matrix_of([[2, 4], [0, 0]])
+  expect not are_pivots_one(scaled, square, rank: 1)
+  expect are_pivots_one(scaled, Request { ..square, eigenvalues: [2, 0] }, rank: 1)
 }
 
 test "without eigenvalues, the steps have to be on rows" {
