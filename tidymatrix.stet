@@ -122,7 +122,7 @@ pub fn draw_matrix(wanted: Request, seed: Int, max_attempts: Size = default_atte
 
   plan = Plan.of(wanted)
   draft = search(plan, seed, max_attempts) else fail NotFound { attempts: max_attempts }
-  audited_problem(draft, wanted, plan)
+  audited_problem(draft, plan)
 }
 
 // Draws a system whose coefficients meet the request, and which has that many solutions. If you
@@ -168,9 +168,7 @@ pub fn draw_system(
     solves(result.augmented, found, wanted.max_entry)
   }
 
-  claim if succeeds and solution is some(chosen) {
-    result.solution == chosen and solves(result.augmented, chosen, wanted.max_entry)
-  }
+  claim if succeeds and solution is some(chosen) { result.solution == chosen }
 
   // Nobody can copy the solution that was chosen off the page.
   claim if succeeds and solution is some(chosen) and chosen.size > 1 and not is_all_zeros(chosen) {
@@ -184,7 +182,7 @@ pub fn draw_system(
 
   plan = Plan.of(wanted, solutions, solution)
   draft = search(plan, seed, max_attempts) else fail NotFound { attempts: max_attempts }
-  audited_system(draft, wanted, solutions, plan)
+  audited_system(draft, plan)
 }
 
 // Reduces a matrix, and concludes with its rank, its pivot columns and a basis of its null space.

@@ -3,7 +3,7 @@ import big { Integer }
 import ./algebra/solutions { has_solutions }
 import ./answer { Answer, Eigenspace }
 import ./draft { Draft }
-import ./giveaway { is_free_of_giveaways, prints_solution }
+import ./giveaway { is_free_of_giveaways }
 import ./matrix { Matrix, are_within }
 import ./meaning {
   answer_holds, dot, has_no_giveaways, has_nonzero_right_side, has_right_side, has_size,
@@ -14,21 +14,21 @@ import ./plan { Plan }
 import ./problem { Problem, System }
 import ./promises { has_properties }
 import ./read_off { is_sound_so_far, shows_properties, shows_solutions }
-import ./request { Request, Solutions }
 
-spec fn is_audited(problem: Problem, wanted: Request, plan: Plan) -> Bool {
+spec fn is_audited(problem: Problem, plan: Plan) -> Bool {
   Problem { matrix, answer, simple_form, .. } = problem
-  has_size(matrix, wanted.rows, wanted.columns + Int(plan.solutions is not none))
+  wanted = plan.request()
+  has_size(matrix, plan.rows, plan.columns + Int(plan.solutions is not none))
     and is_sound_so_far(problem, wanted)
-    and (plan.chosen is not none or has_unit_pivots(simple_form, wanted, answer.rank))
+    and (plan.chosen is not none or has_unit_pivots(simple_form, wanted, plan.rank))
     and has_properties(matrix, answer, wanted)
-    and has_no_giveaways(matrix.rows, plan.columns, answer.rank, plan.max_entry)
-    and (wanted.rows == 1 or answer.rank == 0 or matrix != simple_form)
+    and has_no_giveaways(matrix.rows, plan.columns, plan.rank, plan.max_entry)
+    and (plan.rows == 1 or plan.rank == 0 or matrix != simple_form)
 }
 
 // Panics if the draft breaks a rule, which only a bug in the search could make it do.
-pub fn audited_problem(draft: Draft, wanted: Request, plan: Plan) -> Problem {
-  claim is_audited(result, wanted, plan)
+pub fn audited_problem(draft: Draft, plan: Plan) -> Problem {
+  claim is_audited(result, plan)
 
   problem = Problem {
     matrix: draft.matrix,
@@ -38,25 +38,26 @@ pub fn audited_problem(draft: Draft, wanted: Request, plan: Plan) -> Problem {
   }
 
   Problem { matrix, answer, simple_form, steps } = problem
-  width = wanted.columns + Int(plan.solutions is not none)
-  if matrix.rows.size != wanted.rows or matrix.width != width or answer.rank != plan.rank {
+  width = plan.columns + Int(plan.solutions is not none)
+  if matrix.rows.size != plan.rows or matrix.width != width or answer.rank != plan.rank {
     panic("a form is drawn at the size and the rank that were planned")
   }
 
-  if not has_simple_start(simple_form, steps, wanted, answer.rank) {
+  wanted = plan.request()
+  if not has_simple_start(simple_form, steps, wanted, plan.rank) {
     panic("a form is simple, and is scrambled by steps that keep its answer")
   }
 
-  if plan.chosen is none and not are_pivots_one(simple_form, wanted, answer.rank) {
+  if plan.chosen is none and not are_pivots_one(simple_form, wanted, plan.rank) {
     panic("only a chosen solution gives a reduced form a pivot other than 1")
   }
 
-  is_unscrambled = wanted.rows != 1 and answer.rank != 0 and matrix == simple_form
+  is_unscrambled = plan.rows != 1 and plan.rank != 0 and matrix == simple_form
   if is_unscrambled or not is_free_of_giveaways(matrix.rows, plan) {
     panic("scrambling hides the form, and leaves no giveaway")
   }
 
-  if not multiplies_out(matrix, answer, wanted.columns, wanted.max_entry) {
+  if not multiplies_out(matrix, answer, plan.columns, plan.max_entry) {
     panic("scrambling keeps the answer true, and within the limit")
   }
 
@@ -67,8 +68,9 @@ pub fn audited_problem(draft: Draft, wanted: Request, plan: Plan) -> Problem {
   problem
 }
 
-pub fn audited_system(draft: Draft, wanted: Request, count: Solutions, plan: Plan) -> System {
-  proved require plan.solutions == count
+// Checks all that, and then the solution and the right side.
+pub fn audited_system(draft: Draft, plan: Plan) -> System {
+  proved require plan.solutions is not none
   claim is_audited(
     Problem {
       matrix: result.augmented,
@@ -76,50 +78,54 @@ pub fn audited_system(draft: Draft, wanted: Request, count: Solutions, plan: Pla
       simple_form: result.simple_form,
       steps: result.steps,
     },
-    wanted,
     plan,
   )
+  claim plan.solutions is some(count) and has_solutions(result.augmented, count)
+  claim (result.solution is none) == (plan.solutions == :no_solution)
+  claim if result.solution is some(found) { solves(result.augmented, found, plan.max_entry) }
   claim plan.chosen is none or result.solution == plan.chosen
-  claim if plan.chosen is some(chosen) and chosen.size > 1 and not is_all_zeros(chosen) {
-    not has_right_side(result.augmented, chosen)
-  }
+  claim hides_solution(result.augmented, plan)
 
-  claim result.answer.rank == 0
-    or is_all_zeros(plan.chosen)
-    or has_nonzero_right_side(result.augmented)
-  claim has_solutions(result.augmented, count)
-    and (result.solution is none) == (count == :no_solution)
-  claim if result.solution is some(solution) {
-    solves(result.augmented, solution, wanted.max_entry)
-  }
-
-  problem = audited_problem(draft, wanted, plan)
-  forces_zeros =
-    problem.answer.rank == 0 or (plan.chosen is some(chosen) and chosen.all(entry => entry == 0))
-  if not forces_zeros and problem.matrix.rows.all(row => row[wanted.columns] == 0) {
-    panic("a right side is only zeros at rank 0, or for a chosen solution of zeros")
-  }
-
+  problem = audited_problem(draft, plan)
   solution = draft.solution()
   if plan.chosen is not none and solution != plan.chosen {
     panic("scrambling ends at the solution that was chosen")
   }
 
-  if solution is some(found) and not is_solution(problem.matrix, found, wanted.max_entry) {
+  if solution is some(found) and not is_solution(problem.matrix, found, plan.max_entry) {
     panic("scrambling keeps the solution true, and within the limit")
   }
 
-  if not shows_solutions(problem, wanted, count, solution) {
+  if plan.solutions is some(count)
+      and not shows_solutions(problem, plan.request(), count, solution) {
     panic("a right side is drawn for the number of solutions that was asked for")
   }
 
-  Problem { matrix, answer, simple_form, steps } = take problem
-  system = System { augmented: matrix, solution, answer, simple_form, steps }
-  if plan.chosen is some(chosen) and prints_solution(system.right_side(), chosen) {
-    panic("a draft whose right side is the chosen solution is thrown away")
+  if gives_solution_away(problem.matrix, plan) {
+    panic("a draft whose right side gives a solution away is thrown out")
   }
 
-  system
+  Problem { matrix, answer, simple_form, steps } = take problem
+  System { augmented: matrix, solution, answer, simple_form, steps }
+}
+
+// The right side is neither zeros nor the chosen solution, except where the plan may force that.
+spec fn hides_solution(augmented: Matrix, plan: Plan) -> Bool {
+  is_copy = plan.chosen is some(chosen) and chosen.size > 1 and has_right_side(augmented, chosen)
+  is_all_zeros(plan.chosen)
+    or ((plan.rank == 0 or has_nonzero_right_side(augmented)) and not is_copy)
+}
+
+fn gives_solution_away(augmented: Matrix, plan: Plan) -> Bool {
+  claim if not result { hides_solution(augmented, plan) }
+
+  right_side = augmented.column(augmented.width - 1)
+  if plan.chosen is some(chosen) {
+    if chosen.all(entry => entry == 0) { return false }
+    if chosen.size > 1 and right_side == chosen { return true }
+  }
+
+  plan.rank != 0 and right_side.all(entry => entry == 0)
 }
 
 // The matrix and the answer's vectors are within the limit, and each vector does as the answer

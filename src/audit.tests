@@ -1,5 +1,6 @@
 import ./answer { Eigenspace }
 import ./matrix { Vector, matrix_of }
+import ./request { Request }
 
 fn passes(null_vector: Vector, eigenvector: Vector, limit: Int = 4) -> Bool {
   space = Eigenspace { value: 5, multiplicity: 1, vectors: [eigenvector] }
@@ -21,4 +22,13 @@ test "a solution has to meet every equation, within the limit" {
   expect not is_solution(system, [2, 1], limit: 1)
   expect not is_solution(system, [1, 2], limit: 9)
   expect not is_solution(system, [1], limit: 9)
+}
+
+test "a right side can't be zeros or the chosen solution, unless that's zeros" {
+  request = Request { rows: 2, columns: 2, max_entry: 9 }
+  (zeros, copied) = (matrix_of([[7, -3, 0], [6, -2, 0]]), matrix_of([[7, -3, 2], [6, -2, 4]]))
+  expect gives_solution_away(zeros, Plan.of(request, :exactly_one, each(none, [2, 4])))
+  expect not gives_solution_away(zeros, Plan.of(request, :exactly_one, [0, 0]))
+  expect gives_solution_away(copied, Plan.of(request, :exactly_one, [2, 4]))
+  expect not gives_solution_away(copied, Plan.of(request, :exactly_one))
 }

@@ -126,6 +126,12 @@ fn allowed_ranks(request: Request, solutions: Solutions?) -> Ranks fails Contrad
   allowed else fail :solutions_against_rank
 }
 
+// Returns what was asked for, with the rank settled.
+pub fn Plan.request(self) -> Request {
+  Plan { rows, columns, max_entry, rank, determinant, eigenvalues, .. } = self
+  Request { rows, columns, max_entry, rank, determinant, eigenvalues }
+}
+
 // Whether the matrix is square, and has full rank.
 pub fn Plan.is_invertible(self) -> Bool { @rank == @rows and @rank == @columns }
 
