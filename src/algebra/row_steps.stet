@@ -5,8 +5,7 @@ import ./determinant {
   determinant, is_linear_in_column, swapping_columns_negates, transposing_keeps_determinant,
 }
 import ./grid { Grid, grid_of }
-import ./sums { sum_is_linear }
-import ./vectors { Numbers, is_null, item, row_times }
+import ./vectors { Numbers, is_null, product_of_mixed_row, row_times }
 
 // The step can be undone, and doing it exactly on the first grid gives the second.
 pub spec fn is_row_step(before: Grid, step: RowStep, after: Grid) -> Bool {
@@ -89,34 +88,6 @@ proof fn other_rows_keep_products(before: Grid, after: Grid, target: Int, x: [In
   claim every row in 0..before.height {
     if row != target { row_times(after, row, x) == row_times(before, row, x) }
   }
-}
-
-// One grid's row is a mix of two rows of another.
-proof fn product_of_mixed_row(
-  grid: Grid,
-  row: Int,
-  known: Grid,
-  a: Int,
-  first: Int,
-  b: Int,
-  second: Int,
-  x: [Int],
-) {
-  require grid.has_shape_of(known)
-  require every j in 0..grid.width {
-    grid.at(row, j) == a * known.at(first, j) + b * known.at(second, j)
-  }
-
-  claim row_times(grid, row, x) == a * row_times(known, first, x) + b * row_times(known, second, x)
-
-  sum_is_linear(
-    grid.width,
-    a,
-    j => known.at(first, j) * item(x, j),
-    b,
-    j => known.at(second, j) * item(x, j),
-    j => grid.at(row, j) * item(x, j),
-  )
 }
 
 pub proof fn determinant_after_row_step(before: Grid, step: RowStep, after: Grid) {

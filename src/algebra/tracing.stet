@@ -3,8 +3,8 @@ import ../meaning { stays_below, swapped }
 import ../step { Operation, Step }
 import ./grid { Grid }
 import ./steps { all_fit }
-import ./sums { sum_differs_at_two, sum_is_linear }
-import ./vectors { is_null, is_zero, item, mix, row_times }
+import ./sums { sum_differs_at_two }
+import ./vectors { is_null, is_zero, item, mix, product_of_mixed_row, row_times }
 
 pub spec fn traced(x: [Int], steps: [Step]) -> [Int] {
   decreases steps.size
@@ -90,46 +90,15 @@ proof fn null_before_rows(grid: Grid, operation: Operation, x: [Int]) {
   changed = grid.after_rows(operation)
   prove every row in 0..grid.height { row_times(grid, row, x) == 0 } by {
     if operation is :add(target, source, times) and row == target {
-      mixed_row_gives_zero(changed, x, 1, target, -times, source, grid, row)
+      product_of_mixed_row(grid, row, changed, 1, target, -times, source, x)
     } else if operation is :negate(target) and row == target {
-      mixed_row_gives_zero(changed, x, -1, row, 0, row, grid, row)
+      product_of_mixed_row(grid, row, changed, -1, row, 0, row, x)
     } else if operation is :swap(first, second) {
-      mixed_row_gives_zero(changed, x, 1, swapped(row, first, second), 0, row, grid, row)
+      product_of_mixed_row(grid, row, changed, 1, swapped(row, first, second), 0, row, x)
     } else {
-      mixed_row_gives_zero(changed, x, 1, row, 0, row, grid, row)
+      product_of_mixed_row(grid, row, changed, 1, row, 0, row, x)
     }
   }
-}
-
-proof fn mixed_row_gives_zero(
-  known: Grid,
-  x: [Int],
-  a: Int,
-  first: Int,
-  b: Int,
-  second: Int,
-  grid: Grid,
-  row: Int,
-) {
-  require is_null(known, x),
-    grid.has_shape_of(known),
-    0 <= first < known.height,
-    0 <= second < known.height
-  require every j in 0..grid.width {
-    grid.at(row, j) == a * known.at(first, j) + b * known.at(second, j)
-  }
-
-  claim row_times(grid, row, x) == 0
-
-  sum_is_linear(
-    grid.width,
-    a,
-    j => known.at(first, j) * item(x, j),
-    b,
-    j => known.at(second, j) * item(x, j),
-    j => grid.at(row, j) * item(x, j),
-  )
-  prove row_times(known, first, x) == 0 and row_times(known, second, x) == 0
 }
 
 proof fn null_before_columns(grid: Grid, operation: Operation, x: [Int]) {

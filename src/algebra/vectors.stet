@@ -88,6 +88,34 @@ pub proof fn row_times_is_linear(grid: Grid, a: Int, x: [Int], b: Int, y: [Int])
   }
 }
 
+// One grid's row is a mix of two rows of another.
+pub proof fn product_of_mixed_row(
+  grid: Grid,
+  row: Int,
+  known: Grid,
+  a: Int,
+  first: Int,
+  b: Int,
+  second: Int,
+  x: [Int],
+) {
+  require grid.has_shape_of(known)
+  require every j in 0..grid.width {
+    grid.at(row, j) == a * known.at(first, j) + b * known.at(second, j)
+  }
+
+  claim row_times(grid, row, x) == a * row_times(known, first, x) + b * row_times(known, second, x)
+
+  sum_is_linear(
+    grid.width,
+    a,
+    j => known.at(first, j) * item(x, j),
+    b,
+    j => known.at(second, j) * item(x, j),
+    j => grid.at(row, j) * item(x, j),
+  )
+}
+
 // Some row has its first nonzero entry in this column.
 pub spec fn has_pivot(grid: Grid, column: Int) -> Bool {
   any row in 0..grid.height { leads_at(grid, row, column) }
