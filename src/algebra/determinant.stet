@@ -172,6 +172,33 @@ pub proof fn swapping_columns_negates(left: Int, right: Int, before: Grid, after
   }
 }
 
+// The target column becomes `scale` times itself, plus `times` times the source.
+pub proof fn combining_columns_scales(
+  target: Int,
+  scale: Int,
+  source: Int,
+  times: Int,
+  before: Grid,
+  after: Grid,
+) {
+  require before.is_square(), after.has_shape_of(before)
+  require 0 <= target < before.width, 0 <= source < before.width, target != source
+  require every i in 0..before.height {
+    every j in 0..before.width {
+      was = before.at(i, j)
+      after.at(i, j) == if j == target { scale * was + times * before.at(i, source) } else { was }
+    }
+  }
+
+  claim determinant(after) == scale * determinant(before)
+
+  // The part that's added has two equal columns, so it's its own negative.
+  size = before.height
+  added = grid_of(size, size, (i, j) => before.at(i, if j == target { source } else { j }))
+  swapping_columns_negates(min(target, source), max(target, source), added, added)
+  is_linear_in_column(target, scale, before, times, added, after)
+}
+
 proof fn expands_along_last_column(grid: Grid) {
   require grid.is_square(), grid.height > 0
   decreases grid.height

@@ -2,9 +2,10 @@
 import ../meaning { swapped }
 import ../working/row_step { RowStep }
 import ./determinant {
-  determinant, is_linear_in_column, swapping_columns_negates, transposing_keeps_determinant,
+  combining_columns_scales, determinant, is_linear_in_column, swapping_columns_negates,
+  transposing_keeps_determinant,
 }
-import ./grid { Grid, grid_of }
+import ./grid { Grid }
 import ./vectors { Numbers, is_null, product_of_mixed_row, row_times }
 
 // The step can be undone, and doing it exactly on the first grid gives the second.
@@ -108,12 +109,7 @@ pub proof fn determinant_after_row_step(before: Grid, step: RowStep, after: Grid
     :swap(first, second) =>
       swapping_columns_negates(min(first, second), max(first, second), was, now)
     :divide(target, divisor) => is_linear_in_column(target, divisor.value(), now, 0, now, was)
-    :combine(target, scale, source, times) => {
-      // The part that's added has two equal columns, so it's its own negative.
-      added =
-        grid_of(was.height, was.width, (i, j) => was.at(i, if j == target { source } else { j }))
-      swapping_columns_negates(min(target, source), max(target, source), added, added)
-      is_linear_in_column(target, scale.value(), was, times.value(), added, now)
-    }
+    :combine(target, scale, source, times) =>
+      combining_columns_scales(target, scale.value(), source, times.value(), was, now)
   }
 }

@@ -3,7 +3,8 @@ import ../matrix { Matrix }
 import ../meaning { entry_at, is_step, leads_to, stays_below }
 import ../step { Operation, Step }
 import ./determinant {
-  determinant, is_linear_in_column, swapping_columns_negates, transposing_keeps_determinant,
+  combining_columns_scales, determinant, is_linear_in_column, swapping_columns_negates,
+  transposing_keeps_determinant,
 }
 import ./grid { Grid, grid_of, same_entries }
 
@@ -102,11 +103,7 @@ proof fn determinant_after_columns(grid: Grid, operation: Operation) {
 
   changed = grid.after_columns(operation)
   if operation is :add(target, source, times) {
-    // The part that's added has two equal columns, so it's its own negative.
-    added =
-      grid_of(grid.height, grid.width, (i, j) => grid.at(i, if j == target { source } else { j }))
-    swapping_columns_negates(min(target, source), max(target, source), added, added)
-    is_linear_in_column(target, 1, grid, times, added, changed)
+    combining_columns_scales(target, 1, source, times, grid, changed)
   } else if operation is :negate(target) {
     is_linear_in_column(target, -1, grid, 0, grid, changed)
   } else if operation is :swap(first, second) and first != second {
