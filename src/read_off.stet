@@ -1,8 +1,8 @@
 // Checks an answer against what can be read off the simple form and its steps. That's far quicker
 // than elimination, and the claims show that it settles the matter for the scrambled matrix.
+import ./algebra/dot_products { stretched_is_null, zero_products_make_null }
 import ./algebra/eigenvalues { determinant_of_triangle, pairs_keep_eigenvalues, pairs_keep_shift }
 import ./algebra/grid { Grid, same_entries }
-import ./algebra/products { stretched_is_null, zero_products_make_null }
 import ./algebra/solutions {
   false_equation_leaves_none, has_solutions, null_space_counts_solutions,
 }

@@ -1,4 +1,5 @@
 // What a caller asks for, and the reasons why no matrix could meet a request.
+import ./algebra/product { product }
 
 pub data Request {
   rows: Int,
@@ -140,11 +141,4 @@ pub spec fn meets_hadamard(determinant: Int, size: Int, limit: Int) -> Bool {
 pub spec fn meets_schur(values: [Int], limit: Int) -> Bool {
   most = values.size * limit
   -most <= values.sum() <= most and values.sum(value => value * value) <= most * most
-}
-
-pub spec fn product(values: [Int]) -> Int {
-  claim (result == 0) == values.has(0)
-
-  last = values.last() else return 1
-  product(values[..values.size - 1]) * last
 }

@@ -1,6 +1,6 @@
 // The different eigenvalues of a matrix, and how many eigenvectors each has.
 import big { Integer }
-import ./request { product }
+import ./algebra/product { product }
 
 pub data Eigenvalue { value: Int, multiplicity: Int, vector_count: Int }
   where 1 <= vector_count <= multiplicity

@@ -1,9 +1,9 @@
 // What a triangular form's diagonal says about the matrices that it leads to.
 import ../meaning { are_paired, stays_below }
-import ../request { product }
 import ../step { Operation, Step }
 import ./determinant { determinant, expands_along_last_row, term }
 import ./grid { Grid, same_entries }
+import ./product { order_keeps_product, product }
 import ./steps { determinant_after_steps, flip_sign }
 
 // The characteristic polynomial is the product of (value - x) over the values. It's enough that two
@@ -89,24 +89,4 @@ proof fn pair_keeps_shift(grid: Grid, operation: Operation, x: Int) {
   }
 
   same_entries(moved.shifted(x), shifted_first)
-}
-
-proof fn order_keeps_product(first: [Int], second: [Int]) {
-  require is_permutation(first, second)
-  decreases first.size
-  claim product(first) == product(second)
-
-  if first.last() is some(last) and second.find_where(value => value == last) is some(at) {
-    order_keeps_product(first[..first.size - 1], second.without(at))
-    product_without(second, at)
-  }
-}
-
-proof fn product_without(values: [Int], at: Int) {
-  require 0 <= at < values.size
-  decreases values.size
-  claim product(values) == product(values.without(at)) * values[at]
-
-  last = values.size - 1
-  if at < last { product_without(values[..last], at) }
 }

@@ -1,6 +1,6 @@
 // Multiplying a polynomial by t - root.
-import ../request { product }
 import ../working/truth { is_expansion, value_at }
+import ./product { product }
 import ./vectors { item }
 
 pub spec fn is_times_factor(before: [Int], root: Int, after: [Int]) -> Bool {

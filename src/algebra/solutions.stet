@@ -3,7 +3,7 @@ import ../matrix { Matrix }
 import ../meaning { dot, entry_at, leads_to }
 import ../request { Solutions }
 import ../step { Step }
-import ./products { dot_is_row_times }
+import ./dot_products { dot_is_row_times }
 import ./steps { all_fit, follows_steps, left_part }
 import ./tracing { null_traces_to_null, traced, tracing_keeps_the_rest }
 import ./vectors {

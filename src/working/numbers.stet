@@ -1,6 +1,6 @@
 // Whole numbers and vectors of any size, since a working's numbers soon outgrow an Int.
 import big { Integer, Nat }
-import ../request { product }
+import ../algebra/product { product }
 
 pub type BigVector = List<Integer>
 

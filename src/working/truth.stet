@@ -2,11 +2,11 @@
 import ../algebra/determinant { determinant, signed }
 import ../algebra/eigenvalues { has_eigenvalues, is_triangle_of }
 import ../algebra/grid { Grid }
+import ../algebra/product { product }
 import ../algebra/solutions { has_solutions, satisfies }
 import ../algebra/steps { left_part }
 import ../algebra/vectors { Fractions, Numbers, is_null, is_null_basis, item, leads_at }
 import ../matrix { Matrix }
-import ../request { product }
 import ./characteristic { WorkedEigenvalues }
 import ./diagonal { Corrections, WorkedDeterminant }
 import ./eigenvectors { WorkedEigenvectors }
