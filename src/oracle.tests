@@ -1,6 +1,8 @@
-// Exact linear algebra for the tests. It shares no code or method with the package, which never
-// works out a rank or a determinant from a matrix.
+// Exact linear algebra for the tests. It shares no code with the package, and eliminates by another
+// method than the workings do.
 import big { Integer }
+
+pub type Rows = List<List<Integer>>
 
 pub fn rank_of(rows: [List<Int>]) -> Int { eliminate(widened(rows)).rank }
 
@@ -22,7 +24,7 @@ pub fn product(rows: [List<Int>], vector: [Int]) -> List<Integer> {
   })
 }
 
-fn widened(rows: [List<Int>]) -> List<List<Integer>> {
+pub fn widened(rows: [List<Int>]) -> Rows {
   rows.map(row => row.map(entry => Integer.from_int(entry)))
 }
 
@@ -30,7 +32,7 @@ fn widened(rows: [List<Int>]) -> List<List<Integer>> {
 pub data Elimination { rank: Int, determinant: Integer }
 
 // Bareiss's method, in which every division is exact.
-fn eliminate(take rows: List<List<Integer>>) -> Elimination {
+fn eliminate(take rows: Rows) -> Elimination {
   var rank = 0, sign = 1, pivot = Integer.from_int(1)
   width = rows.first()?.size else 0
   for column in 0..width {

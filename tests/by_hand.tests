@@ -1,21 +1,11 @@
 // The method for workings, written out from its description with none of the package's helpers.
 import big { Integer }
-import tidymatrix { BigMatrix, Matrix, Vector, Working }
-
-pub type Rows = List<List<Integer>>
+import tidymatrix { Working }
+import ../src/oracle { Rows }
+import ./helpers { rows_of }
 
 // Each line is a step as it prints, and the rows after it.
 pub data Paper { rows: Rows, lines: List<(Text, Rows)> = [], pivots: List<Size> = [] }
-
-pub fn typed(rows: List<Vector>) -> Matrix { Matrix.of(rows) else panic("not a matrix") }
-
-pub fn widened(rows: [Vector]) -> Rows {
-  rows.map(row => row.map(entry => Integer.from_int(entry)))
-}
-
-pub fn rows_of(matrix: BigMatrix) -> Rows { matrix.rows.map(row => row.value) }
-
-pub fn steps_of(working: Working) -> List<Text> { working.stages.map(stage => "{stage.step}") }
 
 // The working starts from these rows, and has just the steps and the matrices that are on the
 // paper.
@@ -112,28 +102,3 @@ pub fn gcf(numbers: [Integer]) -> Integer {
 
 type Side = Int where 1 <= it <= 5
 type Small = Int where -4 <= it <= 4
-
-// Small entries make ties, zeros and common factors, and a few others may be of any size.
-pub data Sample {
-  height: Side,
-  width: Side,
-  entries: [[Small; 5]; 5],
-  others: [(Side, Side, Int)?; 3],
-}
-
-pub fn Sample.rows(self) -> List<Vector> {
-  var rows: List<Vector> = @entries.map(row => row.map(entry => Int(entry)))
-  for other in @others {
-    if other is some((row, column, entry)) { rows[row - 1][column - 1] = entry }
-  }
-
-  rows[..@height].map(row => copy row[..@width])
-}
-
-// The matrices of this shape with entries from -2 to 2 are numbered from 0.
-pub fn numbered(number: Size, height: Size, width: Size) -> List<Vector> {
-  List.filled_by(
-    height,
-    row => List.filled_by(width, at => number / 5.pow(row * width + at) % 5 - 2),
-  )
-}

@@ -4,7 +4,7 @@ import sha256 { sha256 }
 import tidymatrix {
   NotFound, Request, Solutions, Vector, default_attempts, draw_matrix, draw_system, work_system,
 }
-import ./by_hand { steps_of }
+import ./helpers { steps_of }
 import ./large { counting }
 
 const two = Request { rows: 2, columns: 2, max_entry: 9 }

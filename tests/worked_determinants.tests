@@ -1,10 +1,13 @@
 import big { Integer }
 import tidymatrix { Corrections, Vector, WorkedDeterminant, work_determinant }
-import ../src/oracle
-import ./by_hand { Sample, check_same, down, numbered, steps_of, typed, widened }
+import ../src/matrix { matrix_of }
+import ../src/oracle { widened }
+import ./by_hand { check_same, down }
+import ./helpers { steps_of }
+import ./samples { Sample, numbered }
 
 test "a determinant is the diagonal's product, corrected for the steps" {
-  worked = work_determinant(typed([[3, 1, 2], [4, 6, 2], [5, 2, 7]]))
+  worked = work_determinant(matrix_of([[3, 1, 2], [4, 6, 2], [5, 2, 7]]))
   expect steps_of(worked.working)
     == ["R2 -> R2 / 2", "R1 <-> R2", "R2 -> 2 R2 - 3 R1", "R3 -> 2 R3 - 5 R1", "R3 -> 7 R3 - 11 R2"]
   expect "{worked}" == "{worked.working}\n\n" + """
@@ -17,28 +20,28 @@ test "a determinant is the diagonal's product, corrected for the steps" {
 }
 
 test "corrections that aren't needed are left out, and two swaps cancel" {
-  expect "{work_determinant(typed([[1, 2], [3, 6]]))}".ends_with(
+  expect "{work_determinant(matrix_of([[1, 2], [3, 6]]))}".ends_with(
     "\n\nProduct of the diagonal: 1 * 0 = 0\nFor 1 division, multiply by 3\nDeterminant: 0"
   )
-  expect "{work_determinant(typed([[0, 0, 2], [3, 0, 0], [0, 5, 0]]))}".ends_with(
+  expect "{work_determinant(matrix_of([[0, 0, 2], [3, 0, 0], [0, 5, 0]]))}".ends_with(
     "\n\nProduct of the diagonal: 3 * 5 * 2 = 30\nFor 2 swaps, multiply by 1\nDeterminant: 30"
   )
 }
 
 test "a determinant is exact past 64 bits" {
   most = Int.max_value()
-  worked = work_determinant(typed([[most, 2], [3, -most]]))
+  worked = work_determinant(matrix_of([[most, 2], [3, -most]]))
   expect steps_of(worked.working) == ["R1 <-> R2", "R2 -> 3 R2 - 9223372036854775807 R1"]
   expect "{worked.determinant}" == "-85070591730234615847396907784232501255"
 }
 
 test "the determinant of a matrix that isn't square is refused" {
-  expect work_determinant(typed([[1, 2, 3], [4, 5, 6]])) fails :not_square
-  expect work_determinant(typed([[1], [2]])) fails :not_square
+  expect work_determinant(matrix_of([[1, 2, 3], [4, 5, 6]])) fails :not_square
+  expect work_determinant(matrix_of([[1], [2]])) fails :not_square
 }
 
 pub fn check_worked_determinant(rows: [Vector]) -> WorkedDeterminant {
-  worked = work_determinant(typed(rows))
+  worked = work_determinant(matrix_of(rows))
   paper = down(widened(rows), rows.size)
   check_same(worked.working, widened(rows), paper)
   expect worked.determinant == oracle.determinant_of(rows)

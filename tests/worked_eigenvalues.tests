@@ -2,7 +2,8 @@ import tidymatrix {
   Problem, Request, System, draw_matrix, draw_system, work_eigenvalues, work_eigenvectors,
   work_system_eigenvalues,
 }
-import ./by_hand { typed, widened }
+import ../src/matrix { matrix_of }
+import ../src/oracle { widened }
 
 const square = Request { rows: 3, columns: 3, max_entry: 9 }
 
@@ -46,14 +47,15 @@ test "a problem that was drawn without eigenvalues is refused" {
 
 test "a problem that was changed is refused, and not given another matrix's polynomial" {
   problem = drawn()
-  other = each(typed([[8, 6, -9], [6, 8, -9], [6, 6, 7]]), typed([[1], [2]]), typed([[1, 2]]))
+  other =
+    each(matrix_of([[8, 6, -9], [6, 8, -9], [6, 6, 7]]), matrix_of([[1], [2]]), matrix_of([[1, 2]]))
   expect work_eigenvalues(Problem { ..problem, matrix: other }) fails :not_as_drawn
   expect work_eigenvalues(Problem { ..problem, simple_form: other }) fails :not_as_drawn
   expect work_eigenvalues(Problem { ..problem, steps: [] }) fails :not_as_drawn
 }
 
 test "steps that lead to the matrix aren't enough, unless they keep a triangle's eigenvalues" {
-  (triangle, swapped) = (typed([[1, 2], [0, 3]]), typed([[0, 3], [1, 2]]))
+  (triangle, swapped) = (matrix_of([[1, 2], [0, 3]]), matrix_of([[0, 3], [1, 2]]))
   built = Problem { ..drawn(), matrix: swapped, simple_form: triangle, steps: [:rows(:swap(0, 1))] }
   expect work_eigenvalues(built) fails :not_as_drawn
   expect work_eigenvalues(Problem { ..built, simple_form: swapped, steps: [] }) fails :not_as_drawn
@@ -66,7 +68,7 @@ test "a changed answer doesn't change the working" {
 }
 
 test "a problem or a system that isn't square is refused" {
-  (answer, wide) = (drawn().answer, typed([[1, 2, 3]]))
+  (answer, wide) = (drawn().answer, matrix_of([[1, 2, 3]]))
   problem = Problem { matrix: wide, answer, simple_form: wide, steps: [] }
   expect work_eigenvalues(problem) fails :not_square
   system = System { augmented: wide, solution: none, answer, simple_form: wide, steps: [] }

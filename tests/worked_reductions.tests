@@ -1,12 +1,13 @@
 import big { Integer }
 import tidymatrix { Vector, WorkedReduction, work_reduction }
-import ../src/oracle
-import ./by_hand {
-  Rows, Sample, check_same, down, gcf, numbered, rows_of, steps_of, typed, up, widened,
-}
+import ../src/matrix { matrix_of }
+import ../src/oracle { Rows, widened }
+import ./by_hand { check_same, down, gcf, up }
+import ./helpers { rows_of, steps_of }
+import ./samples { Sample, numbered }
 
 test "a reduction concludes with the rank, the pivots and a basis" {
-  worked = work_reduction(typed([[2, 3, 1, 4], [4, 6, 5, 2], [6, 9, 6, 6]]))
+  worked = work_reduction(matrix_of([[2, 3, 1, 4], [4, 6, 5, 2], [6, 9, 6, 6]]))
   expect steps_of(worked.working) == [
     "R3 -> R3 / 3", "R2 -> R2 - 2 R1", "R3 -> R3 - R1", "R2 -> R2 / 3", "R3 -> R3 - R2",
     "R1 -> R1 - R2",
@@ -22,7 +23,7 @@ test "a reduction concludes with the rank, the pivots and a basis" {
 }
 
 test "a matrix of zeros has no steps, and every column is free" {
-  expect "{work_reduction(typed([[0, 0], [0, 0]]))}" == """
+  expect "{work_reduction(matrix_of([[0, 0], [0, 0]]))}" == """
     0  0
     0  0
 
@@ -33,7 +34,7 @@ test "a matrix of zeros has no steps, and every column is free" {
 }
 
 test "a matrix with no columns has rank 0 and an empty basis" {
-  expect "{work_reduction(typed([[], []]))}".ends_with(
+  expect "{work_reduction(matrix_of([[], []]))}".ends_with(
     "Rank: 0\nPivot columns: none\nNull space basis: none"
   )
 }
@@ -54,7 +55,7 @@ pub fn check_basis(start: Rows, pivots: [Size], basis: [List<Integer>]) {
 }
 
 pub fn check_reduction(rows: [Vector]) -> WorkedReduction {
-  worked = work_reduction(typed(rows))
+  worked = work_reduction(matrix_of(rows))
   start = widened(rows)
   check_same(worked.working, start, up(down(start, rows[0].size)))
   expect worked.rank == oracle.rank_of(rows)

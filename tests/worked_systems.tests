@@ -1,11 +1,14 @@
 import big { Integer }
 import tidymatrix { Unknown, Vector, WorkedSystem, work_system }
-import ../src/oracle
-import ./by_hand { Sample, check_same, down, numbered, rows_of, steps_of, typed, up, widened }
+import ../src/matrix { matrix_of }
+import ../src/oracle { widened }
+import ./by_hand { check_same, down, up }
+import ./helpers { rows_of, steps_of }
 import ./rules { solutions_of }
+import ./samples { Sample, numbered }
 
 test "a system with one solution is worked down and then up" {
-  worked = work_system(typed([[0, 5, -1, 4], [-5, 8, 2, 0], [-5, 4, 3, -3]]))
+  worked = work_system(matrix_of([[0, 5, -1, 4], [-5, 8, 2, 0], [-5, 4, 3, -3]]))
   expect steps_of(worked.working) == [
     "R1 <-> R2", "R3 -> R3 - R1", "R2 <-> R3", "R3 -> 4 R3 + 5 R2", "R1 -> R1 - 2 R3",
     "R2 -> R2 - R3", "R2 -> R2 / -4", "R1 -> R1 - 8 R2", "R1 -> R1 / -5",
@@ -16,7 +19,7 @@ test "a system with one solution is worked down and then up" {
 }
 
 test "a free unknown is named, and the others are given in terms of it" {
-  worked = work_system(typed([[2, 4, 1, 7], [3, 6, -2, 0], [5, 10, -1, 7]]))
+  worked = work_system(matrix_of([[2, 4, 1, 7], [3, 6, -2, 0], [5, 10, -1, 7]]))
   expect steps_of(worked.working) == [
     "R2 -> 2 R2 - 3 R1", "R3 -> 2 R3 - 5 R1", "R2 -> R2 / 7", "R3 -> R3 / 7", "R3 -> R3 - R2",
     "R2 -> -R2", "R1 -> R1 - R2", "R1 -> R1 / 2",
@@ -25,36 +28,36 @@ test "a free unknown is named, and the others are given in terms of it" {
 }
 
 test "a pivot that isn't 1 stays on the left" {
-  worked = work_system(typed([[4, 2, 6], [6, 3, 9]]))
+  worked = work_system(matrix_of([[4, 2, 6], [6, 3, 9]]))
   expect steps_of(worked.working) == ["R1 -> R1 / 2", "R2 -> R2 / 3", "R2 -> R2 - R1"]
   expect "{worked.outcome}" == "2 x1 = 3 - x2\nx2 is free"
 }
 
 test "zero terms are left out, unless there are no others" {
-  worked = work_system(typed([[1, 0, 0, 0, 0], [0, 1, 0, 1, 0]]))
+  worked = work_system(matrix_of([[1, 0, 0, 0, 0], [0, 1, 0, 1, 0]]))
   expect "{worked.outcome}" == "x1 = 0\nx2 = -x4\nx3 is free\nx4 is free"
-  expect "{work_system(typed([[0, 0]])).outcome}" == "x1 is free"
+  expect "{work_system(matrix_of([[0, 0]])).outcome}" == "x1 is free"
 }
 
 test "a system with no solution stops after the way down" {
-  worked = work_system(typed([[2, 4, 6], [3, 6, 7]]))
+  worked = work_system(matrix_of([[2, 4, 6], [3, 6, 7]]))
   expect steps_of(worked.working) == ["R1 -> R1 / 2", "R2 -> R2 - 3 R1"]
   expect "{worked.outcome}" == "There's no solution, since row 2 reads 0 = -2."
 }
 
 test "the row that's named is the topmost false one once the way down is finished" {
-  worked = work_system(typed([[0, 0, 5], [0, 0, 0], [0, 0, 7], [0, -2, 4]]))
+  worked = work_system(matrix_of([[0, 0, 5], [0, 0, 0], [0, 0, 7], [0, -2, 4]]))
   expect steps_of(worked.working) == ["R1 <-> R4"]
   expect "{worked.outcome}" == "There's no solution, since row 3 reads 0 = 7."
 }
 
 test "a system with no unknowns is refused" {
-  expect work_system(typed([[1], [2]])) fails :no_unknowns
-  expect work_system(typed([[]])) fails :no_unknowns
+  expect work_system(matrix_of([[1], [2]])) fails :no_unknowns
+  expect work_system(matrix_of([[]])) fails :no_unknowns
 }
 
 pub fn check_worked_system(rows: [Vector]) -> WorkedSystem {
-  worked = work_system(typed(rows))
+  worked = work_system(matrix_of(rows))
   count = rows[0].size - 1
   coefficients = rows.map(row => copy row[..count])
   paper = down(widened(rows), count)

@@ -1,0 +1,30 @@
+// Inputs that several tests use.
+import tidymatrix { Vector }
+
+type Side = Int where 1 <= it <= 5
+type Small = Int where -4 <= it <= 4
+
+// Small entries make ties, zeros and common factors, and a few others may be of any size.
+pub data Sample {
+  height: Side,
+  width: Side,
+  entries: [[Small; 5]; 5],
+  others: [(Side, Side, Int)?; 3],
+}
+
+pub fn Sample.rows(self) -> List<Vector> {
+  var rows: List<Vector> = @entries.map(row => row.map(entry => Int(entry)))
+  for other in @others {
+    if other is some((row, column, entry)) { rows[row - 1][column - 1] = entry }
+  }
+
+  rows[..@height].map(row => copy row[..@width])
+}
+
+// The matrices of this shape with entries from -2 to 2 are numbered from 0.
+pub fn numbered(number: Size, height: Size, width: Size) -> List<Vector> {
+  List.filled_by(
+    height,
+    row => List.filled_by(width, at => number / 5.pow(row * width + at) % 5 - 2),
+  )
+}
