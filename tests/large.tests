@@ -1,5 +1,8 @@
 // A search that gave up or an audit that panicked would meet every claim, so large sizes are tried.
-import tidymatrix { NotFound, Request, Solutions, System, draw_matrix, draw_system }
+import tidymatrix {
+  NotFound, Request, Solutions, System, default_attempts, draw_matrix, draw_system,
+}
+import ./counting { counting_request, digits_of_pi }
 import ./rules { check_problem, check_system }
 
 const large = Request { rows: 100, columns: 100, max_entry: 9 }
@@ -72,17 +75,13 @@ test "a solution can be chosen even if the determinant times its last number is 
   )
 }
 
-// The eigenvalues count up from 1, and the solution is the first digits of pi.
-pub fn counting(rows: Size, max_entry: Int, seed: Int, max_attempts: Size = 2_000) -> System {
-  digits = "3141592653589793238462643383279528841971"
-  chosen = digits.bytes[..rows].map(digit => Int(digit - '0'))
-  request = Request {
-    rows,
-    columns: rows,
-    max_entry,
-    eigenvalues: List.filled_by(rows, at => at + 1),
-  }
-
+pub fn counting_system(
+  rows: Size,
+  max_entry: Int,
+  seed: Int,
+  max_attempts: Size = default_attempts,
+) -> System {
+  (request, chosen) = (counting_request(rows, max_entry), digits_of_pi(rows))
   system = draw_system(request, :exactly_one, seed, max_attempts, chosen)
   check_system(request, :exactly_one, system, chosen)
   system
@@ -91,13 +90,16 @@ pub fn counting(rows: Size, max_entry: Int, seed: Int, max_attempts: Size = 2_00
 test "a large system can have both eigenvalues and a chosen solution" {
   set_time_limit(120s)
   (rows, max_entry) = each((20, 99), (40, 999))
-  _ = counting(rows, max_entry, seed: each(1..=3))
+  _ = counting_system(rows, max_entry, seed: each(1..=3))
 }
 
 // This takes fewer than 60 simple forms, but they cost more than 60 attempts allow.
 test "more attempts take a long search further" {
   set_time_limit(120s)
-  expect counting(30, max_entry: 99, seed: 1, max_attempts: 60) fails NotFound { attempts: 60 }
-  found = counting(30, max_entry: 99, seed: 1)
-  expect counting(30, max_entry: 99, seed: 1, max_attempts: 1_000_000) == found
+  expect counting_system(30, max_entry: 99, seed: 1, max_attempts: 60) fails NotFound {
+    attempts: 60,
+  }
+
+  found = counting_system(30, max_entry: 99, seed: 1)
+  expect counting_system(30, max_entry: 99, seed: 1, max_attempts: 1_000_000) == found
 }

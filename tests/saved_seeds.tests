@@ -5,7 +5,7 @@ import tidymatrix {
   NotFound, Request, Solutions, Vector, default_attempts, draw_matrix, draw_system, work_system,
 }
 import ./helpers { steps_of }
-import ./large { counting }
+import ./large { counting_system }
 
 const two = Request { rows: 2, columns: 2, max_entry: 9 }
 const three = Request { rows: 3, columns: 3, max_entry: 9 }
@@ -132,9 +132,12 @@ test "a seed keeps its matrix for a long determinant" {
 
 test "a long search keeps the number of attempts that it needs" {
   set_time_limit(120s)
-  expect counting(30, max_entry: 99, seed: 1, max_attempts: 203) fails NotFound { attempts: 203 }
-  system = counting(30, max_entry: 99, seed: 1, max_attempts: 204)
-  expect system == counting(30, max_entry: 99, seed: 1)
+  expect counting_system(30, max_entry: 99, seed: 1, max_attempts: 203) fails NotFound {
+    attempts: 203,
+  }
+
+  system = counting_system(30, max_entry: 99, seed: 1, max_attempts: 204)
+  expect system == counting_system(30, max_entry: 99, seed: 1)
   expect system.steps.size == 298 and system.right_side()[0] == -59
 }
 
