@@ -39,11 +39,11 @@ test "a step that overflows partway changes nothing" {
   expect matrix == start
 }
 
-type Line = Int where 0 <= it < 3
+type LineOfThree = Int where 0 <= it < 3
 
 test "undoing any steps restores the matrix" (
   entries: [[Int; 3]; 3],
-  picks: [(Bool, Line, Line, i8)],
+  picks: [(Bool, LineOfThree, LineOfThree, i8)],
 ) {
   start = matrix_of(entries.map(row => copy row[..]))
   var matrix = copy start, steps = List<Step>()

@@ -1,14 +1,13 @@
 import big { Integer }
+import ../tests/samples { two }
+import ../tidymatrix { draw_matrix, draw_system }
 import ./matrix { matrix_of }
 import ./problem { System }
-import ../tidymatrix { draw_matrix, draw_system }
-
-const square = Request { rows: 2, columns: 2, max_entry: 9 }
 
 fn accepts_determinant(stated: Int?, asked: Int?, steps: List<Step> = []) -> Bool {
   answer = Answer { rank: 2, determinant: stated.map(Integer.from_int), null_space: [] }
   shows_determinant(matrix_of([[2, 1], [0, 3]]), steps, answer, Request {
-    ..square,
+    ..two,
     determinant: asked,
   })
 }

@@ -5,13 +5,14 @@ import tidymatrix {
   draw_system, work_eigenvalues, work_system_eigenvalues,
 }
 import ../src/oracle
+import ./samples { Side, Small }
 import ./worked_determinants { check_worked_determinant }
 import ./worked_eigenvectors { check_worked_eigenvectors }
-import ./worked_reductions { check_reduction }
+import ./worked_reductions { check_worked_reduction }
 import ./worked_systems { check_worked_system }
 
 fn check_matrix_agrees(matrix: Matrix, answer: Answer) {
-  reduction = check_reduction(matrix.rows)
+  reduction = check_worked_reduction(matrix.rows)
   expect reduction.rank == answer.rank
   check_same_span(reduction.null_space, answer.null_space)
   if answer.determinant is some(determinant) {
@@ -63,9 +64,6 @@ fn check_eigenvalues_agree(worked: WorkedEigenvalues, matrix: Matrix, answer: An
     expect sum == oracle.shifted(matrix.rows, t).determinant.mul_int((-1).pow(size))
   }
 }
-
-type Side = Int where 1 <= it <= 5
-type Small = Int where -3 <= it <= 3
 
 test "workings agree with the answer, for each shape, rank and number of solutions" (seed: Int) {
   for rows in 1..=4 {

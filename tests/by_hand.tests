@@ -99,6 +99,3 @@ pub fn gcf(numbers: [Integer]) -> Integer {
 
   factor
 }
-
-type Side = Int where 1 <= it <= 5
-type Small = Int where -4 <= it <= 4

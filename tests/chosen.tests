@@ -2,9 +2,7 @@
 import tidymatrix { Request, Solutions, System, Vector, draw_system, work_system }
 import ./agreement { check_formulas }
 import ./rules { check_system }
-
-const two = Request { rows: 2, columns: 2, max_entry: 9 }
-const three = Request { rows: 3, columns: 3, max_entry: 9 }
+import ./samples { three, two }
 
 fn drawn(request: Request, solutions: Solutions, solution: Vector, seed: Int) -> System {
   system = draw_system(request, solutions, seed, solution: solution)
@@ -63,12 +61,6 @@ test "a list is refused for a system that's to have no solution" {
 test "a list that's beyond the limit is refused, until the limit is raised" {
   expect draw_system(two, :exactly_one, seed: 1, solution: [12, 34]) fails :solution_beyond_limit
   _ = drawn(Request { ..two, max_entry: 34 }, :exactly_one, [12, 34], seed: 1)
-}
-
-test "with no list, a seed draws what it always has" {
-  system = draw_system(Request { ..three, determinant: 5 }, :exactly_one, seed: 1)
-  expect system.augmented.rows == [[0, 5, -1, 4], [-5, 8, 2, 0], [-5, 4, 3, -3]]
-  expect system.solution == [2, 1, 1]
 }
 
 test "a solution of zeros is drawn, with the right side that it forces" {

@@ -1,14 +1,14 @@
 import tidymatrix { Request, draw_matrix }
 import ./rules { check_problem }
 
-fn check_determinant(size: Int, max_entry: Int, determinant: Int) {
+fn check_is_drawn(size: Int, max_entry: Int, determinant: Int) {
   request = Request { rows: size, columns: size, max_entry, determinant }
   check_problem(request, draw_matrix(request, seed: determinant))
 }
 
 test "every classroom determinant can be had, even a prime beyond the limit" {
   size = each(2..=5)
-  for determinant in -60..=60 { check_determinant(size, max_entry: 9, determinant) }
+  for determinant in -60..=60 { check_is_drawn(size, max_entry: 9, determinant) }
 }
 
 test "a determinant with many factors can be had when only one split of them fits" {
@@ -35,16 +35,16 @@ test "the determinant of any 2 by 2 matrix of nonzero digits can be had within i
 }
 
 test "a single entry is its own determinant" {
-  check_determinant(1, max_entry: 9, determinant: each(-9, 0, 4))
+  check_is_drawn(1, max_entry: 9, determinant: each(-9, 0, 4))
 }
 
 test "the largest determinant that a limit allows can be had" {
-  check_determinant(2, max_entry: 1, determinant: 2)
-  check_determinant(2, max_entry: 9, determinant: -162)
-  check_determinant(3, max_entry: 2, determinant: 32)
+  check_is_drawn(2, max_entry: 1, determinant: 2)
+  check_is_drawn(2, max_entry: 9, determinant: -162)
+  check_is_drawn(3, max_entry: 2, determinant: 32)
 }
 
 test "the ends of Int's range don't overflow" {
   determinant = each(Int.min_value(), Int.max_value())
-  check_determinant(each(2, 4), max_entry: each(10_000_000_000, Int.max_value()), determinant)
+  check_is_drawn(each(2, 4), max_entry: each(10_000_000_000, Int.max_value()), determinant)
 }

@@ -38,15 +38,15 @@ test "a matrix or a system with many rows can have a determinant of many digits"
   check_system(longest, :exactly_one, draw_system(longest, :exactly_one, seed))
 }
 
-type Rows = Int where 20 <= it <= 24
-type Roomy = Int where it >= 9
-type Long = Int where 1_000_000 <= it <= 1_000_000_000_000_000
+type ManyRows = Int where 20 <= it <= 24
+type LimitFromNine = Int where it >= 9
+type LongDeterminant = Int where 1_000_000 <= it <= 1_000_000_000_000_000
 
 // The fewest rows have the least room. test/large_determinants.stet goes up to 100.
 test "any determinant from a million to 10^15 is drawn, from 20 rows and a limit of 9" (
-  rows: Rows,
-  limit: Roomy?,
-  size: Long,
+  rows: ManyRows,
+  limit: LimitFromNine?,
+  size: LongDeterminant,
   is_negative: Bool,
   seed: Int,
 ) {

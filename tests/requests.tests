@@ -5,9 +5,7 @@ import tidymatrix {
 import ../src/oracle
 import ./refusals { reasons_against }
 import ./rules { check_problem, check_system, solutions_of }
-
-type Side = Int where 1 <= it <= 5
-type Small = Int where -3 <= it <= 3
+import ./samples { Side, Small }
 
 // Describes a matrix by its shape, rank and determinant, with the tightest limit.
 fn request_met_by(rows: [Vector]) -> Request {
@@ -116,8 +114,8 @@ test "no 3 by 3 matrix of signs and zeros has its properties refused" {
   }
 }
 
-type Line = Int where 0 <= it < 5
-type Additions = List<(Line, Line, Bool)> where it.size <= 6
+type LineOfFive = Int where 0 <= it < 5
+type Additions = List<(LineOfFive, LineOfFive, Bool)> where it.size <= 6
 
 test "the eigenvalues of a disguised triangular matrix are never refused" (
   size: Side,
@@ -234,12 +232,12 @@ test "whatever is drawn for eigenvalues keeps every rule" (
   check_whatever_is_drawn(request, solutions, seed)
 }
 
-type Roomy = Int where 9 <= it <= 99
+type ClassroomLimit = Int where 9 <= it <= 99
 
 // Eigenvalues of any size seldom fit their limit, or repeat.
 test "small eigenvalues are drawn with any rank that they allow" (
   size: Side,
-  max_entry: Roomy,
+  max_entry: ClassroomLimit,
   values: [Small; 5],
   solutions: Solutions,
   seed: Int,
@@ -276,7 +274,7 @@ fn check_with_each_count(request: Request, chosen: Vector, seed: Int) {
 test "whatever is drawn for a small chosen solution keeps every rule" (
   rows: Side,
   columns: Side,
-  max_entry: Roomy,
+  max_entry: ClassroomLimit,
   determinant: Small,
   values: [Small; 5],
   numbers: [Small; 5],

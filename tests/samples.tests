@@ -1,14 +1,19 @@
 // Inputs that several tests use.
-import tidymatrix { Vector }
+import tidymatrix { Request, Vector }
 
-type Side = Int where 1 <= it <= 5
-type Small = Int where -4 <= it <= 4
+pub const two = Request { rows: 2, columns: 2, max_entry: 9 }
+pub const three = Request { rows: 3, columns: 3, max_entry: 9 }
+
+pub type Side = Int where 1 <= it <= 5
+pub type Small = Int where -3 <= it <= 3
+
+type SampleEntry = Int where -4 <= it <= 4
 
 // Small entries make ties, zeros and common factors, and a few others may be of any size.
 pub data Sample {
   height: Side,
   width: Side,
-  entries: [[Small; 5]; 5],
+  entries: [[SampleEntry; 5]; 5],
   others: [(Side, Side, Int)?; 3],
 }
 

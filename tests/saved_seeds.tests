@@ -6,9 +6,7 @@ import tidymatrix {
 }
 import ./helpers { steps_of }
 import ./large { counting_system }
-
-const two = Request { rows: 2, columns: 2, max_entry: 9 }
-const three = Request { rows: 3, columns: 3, max_entry: 9 }
+import ./samples { three, two }
 
 const requests: List<Request> = [
   three,

@@ -2,8 +2,7 @@
 // has to find them, and share them out among the seeds.
 import tidymatrix { NotFound, Request, Solutions, Vector, draw_system }
 import ./rules { check_system }
-
-const two = Request { rows: 2, columns: 2, max_entry: 9 }
+import ./samples { two }
 
 // Counts how often each system comes on the seeds 1 to 100.
 fn tally(request: Request, solutions: Solutions, chosen: Vector) -> Map<List<Vector>, Int> {
@@ -117,12 +116,12 @@ fn check_against_all(request: Request, solutions: Solutions, chosen: Vector) {
   expect systems.size < 6 or counts.all((_, count) => count <= 40)
 }
 
-fn check_determinant(max_entry: Int, determinant: Int?, chosen: Vector) {
+fn check_all_with_determinant(max_entry: Int, determinant: Int?, chosen: Vector) {
   solutions: Solutions = if determinant == 0 { :infinitely_many } else { :exactly_one }
   check_against_all(Request { ..two, max_entry, determinant }, solutions, chosen)
 }
 
-fn check_eigenvalues(max_entry: Int, eigenvalues: List<Int>, chosen: Vector) {
+fn check_all_with_eigenvalues(max_entry: Int, eigenvalues: List<Int>, chosen: Vector) {
   solutions: Solutions = if eigenvalues.has(0) { :infinitely_many } else { :exactly_one }
   check_against_all(Request { ..two, max_entry, eigenvalues }, solutions, chosen)
 }
@@ -131,13 +130,13 @@ test "every request up to a limit of 4 is drawn if it can be, and varies" {
   set_time_limit(120s)
   limit = each(1..=4)
   chosen: Vector = [each(0..=limit), each(-limit..=limit)]
-  check_determinant(limit, none, chosen)
+  check_all_with_determinant(limit, none, chosen)
   for determinant in -2 * limit * limit..=2 * limit * limit {
-    check_determinant(limit, determinant, chosen)
+    check_all_with_determinant(limit, determinant, chosen)
   }
 
   for first in -2 * limit..=2 * limit {
-    for second in first..=2 * limit { check_eigenvalues(limit, [first, second], chosen) }
+    for second in first..=2 * limit { check_all_with_eigenvalues(limit, [first, second], chosen) }
   }
 }
 
@@ -152,7 +151,7 @@ test "a request up to a limit of 20 is drawn if it can be, and varies" (
 ) {
   set_time_limit(120s)
   chosen = numbers.map(number => number % (limit + 1))
-  check_determinant(limit, 0, chosen)
-  check_determinant(limit, determinant.map(value => Int(value)), chosen)
-  check_eigenvalues(limit, eigenvalues.map(value => value % (limit + 1)), chosen)
+  check_all_with_determinant(limit, 0, chosen)
+  check_all_with_determinant(limit, determinant.map(value => Int(value)), chosen)
+  check_all_with_eigenvalues(limit, eigenvalues.map(value => value % (limit + 1)), chosen)
 }

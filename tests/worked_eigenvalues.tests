@@ -1,18 +1,17 @@
 import tidymatrix {
-  Problem, Request, System, draw_matrix, draw_system, work_eigenvalues, work_eigenvectors,
+  Problem, Request, Step, System, draw_matrix, draw_system, work_eigenvalues, work_eigenvectors,
   work_system_eigenvalues,
 }
 import ../src/matrix { matrix_of }
 import ../src/oracle { widened }
+import ./samples { three }
 
-const square = Request { rows: 3, columns: 3, max_entry: 9 }
-
-fn drawn() -> Problem {
-  draw_matrix(Request { ..square, eigenvalues: [2, 2, 5] }, seed: 1)
+fn example() -> Problem {
+  draw_matrix(Request { ..three, eigenvalues: [2, 2, 5] }, seed: 1)
 }
 
 test "a drawn problem gives its polynomial, and a working for each different eigenvalue" {
-  problem = drawn()
+  problem = example()
   expect problem.matrix.rows == [[8, 6, -9], [6, 8, -9], [6, 6, -7]]
   expect problem.answer.eigenspaces[0].vectors == [[5, 7, 8], [4, 5, 6]]
 
@@ -31,7 +30,7 @@ test "a drawn problem gives its polynomial, and a working for each different eig
 }
 
 test "a drawn system gives those of its coefficients" {
-  system = draw_system(Request { ..square, eigenvalues: [3, 0, -1] }, :no_solution, seed: 1)
+  system = draw_system(Request { ..three, eigenvalues: [3, 0, -1] }, :no_solution, seed: 1)
   worked = work_system_eigenvalues(system)
   expect "{worked.polynomial}" == "t^3 - 2 t^2 - 3 t = (t + 1) t (t - 3)"
   expect worked.eigenspaces
@@ -39,14 +38,13 @@ test "a drawn system gives those of its coefficients" {
 }
 
 test "a problem that was drawn without eigenvalues is refused" {
-  request =
-    each(square, Request { ..square, columns: 2 }, Request { ..square, rows: 1, columns: 1 })
+  request = each(three, Request { ..three, columns: 2 }, Request { ..three, rows: 1, columns: 1 })
   expect work_eigenvalues(draw_matrix(request, seed: 1)) fails :no_eigenvalues
   expect work_system_eigenvalues(draw_system(request, :exactly_one, seed: 1)) fails :no_eigenvalues
 }
 
 test "a problem that was changed is refused, and not given another matrix's polynomial" {
-  problem = drawn()
+  problem = example()
   other =
     each(matrix_of([[8, 6, -9], [6, 8, -9], [6, 6, 7]]), matrix_of([[1], [2]]), matrix_of([[1, 2]]))
   expect work_eigenvalues(Problem { ..problem, matrix: other }) fails :not_as_drawn
@@ -56,19 +54,20 @@ test "a problem that was changed is refused, and not given another matrix's poly
 
 test "steps that lead to the matrix aren't enough, unless they keep a triangle's eigenvalues" {
   (triangle, swapped) = (matrix_of([[1, 2], [0, 3]]), matrix_of([[0, 3], [1, 2]]))
-  built = Problem { ..drawn(), matrix: swapped, simple_form: triangle, steps: [:rows(:swap(0, 1))] }
+  steps: List<Step> = [:rows(:swap(0, 1))]
+  built = Problem { ..example(), matrix: swapped, simple_form: triangle, steps }
   expect work_eigenvalues(built) fails :not_as_drawn
   expect work_eigenvalues(Problem { ..built, simple_form: swapped, steps: [] }) fails :not_as_drawn
 }
 
 test "a changed answer doesn't change the working" {
-  var problem = drawn()
+  var problem = example()
   problem.answer.eigenspaces[0].value = 7
-  expect work_eigenvalues(problem) == work_eigenvalues(drawn())
+  expect work_eigenvalues(problem) == work_eigenvalues(example())
 }
 
 test "a problem or a system that isn't square is refused" {
-  (answer, wide) = (drawn().answer, matrix_of([[1, 2, 3]]))
+  (answer, wide) = (example().answer, matrix_of([[1, 2, 3]]))
   problem = Problem { matrix: wide, answer, simple_form: wide, steps: [] }
   expect work_eigenvalues(problem) fails :not_square
   system = System { augmented: wide, solution: none, answer, simple_form: wide, steps: [] }

@@ -4,7 +4,7 @@ import ../src/oracle { widened }
 import ./by_hand { check_same, down, up }
 import ./helpers { rows_of, steps_of }
 import ./samples { Sample }
-import ./worked_reductions { check_basis }
+import ./worked_reductions { check_worked_basis }
 
 test "eigenvectors are the null space of the matrix less the value" {
   matrix = matrix_of([[-1, -6], [3, 8]])
@@ -41,7 +41,7 @@ pub fn check_worked_eigenvectors(rows: [Vector], value: Int) -> WorkedEigenvecto
 
   paper = up(down(start, rows.size))
   check_same(worked.working, start, paper)
-  check_basis(start, paper.pivots, worked.vectors)
+  check_worked_basis(start, paper.pivots, worked.vectors)
   expect worked.value == value
   expect worked.vectors.size == rows.size - oracle.shifted(rows, value).rank
   worked

@@ -40,7 +40,7 @@ test "a matrix with no columns has rank 0 and an empty basis" {
 }
 
 // Each free column has the smallest whole null vector that's positive there and 0 in the others.
-pub fn check_basis(start: Rows, pivots: [Size], basis: [List<Integer>]) {
+pub fn check_worked_basis(start: Rows, pivots: [Size], basis: [List<Integer>]) {
   free = List.filled_by(start[0].size, column => column).filter(column => not pivots.has(column))
   expect basis.size == free.size
   for own, vector in basis {
@@ -54,7 +54,7 @@ pub fn check_basis(start: Rows, pivots: [Size], basis: [List<Integer>]) {
   }
 }
 
-pub fn check_reduction(rows: [Vector]) -> WorkedReduction {
+pub fn check_worked_reduction(rows: [Vector]) -> WorkedReduction {
   worked = work_reduction(matrix_of(rows))
   start = widened(rows)
   check_same(worked.working, start, up(down(start, rows[0].size)))
@@ -65,16 +65,16 @@ pub fn check_reduction(rows: [Vector]) -> WorkedReduction {
     List.filled_by(rows[0].size + 1, width => oracle.rank_of(rows.map(row => copy row[..width])))
   expect worked.pivot_columns
     == List.filled_by(rows[0].size, at => at).filter(at => ranks[at + 1] > ranks[at])
-  check_basis(start, worked.pivot_columns, worked.null_space)
+  check_worked_basis(start, worked.pivot_columns, worked.null_space)
   worked
 }
 
 test "any reduction follows the method, and its conclusion is true" (sample: Sample) {
-  _ = check_reduction(sample.rows())
+  _ = check_worked_reduction(sample.rows())
 }
 
 test "every small reduction follows the method, and its conclusion is true" {
   set_time_limit(120s)
   (height, width) = each((2, 3), (3, 2))
-  for number in 0..5.pow(6) { _ = check_reduction(numbered(number, height, width)) }
+  for number in 0..5.pow(6) { _ = check_worked_reduction(numbered(number, height, width)) }
 }
