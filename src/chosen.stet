@@ -10,14 +10,14 @@ import ./step { Step }
 
 // Gives a form the chosen solution, and scrambles it. The form has no right side yet, and needs no
 // steps on columns. Returns none if it won't do, though another might.
-pub fn scramble_for(chosen: Vector, plan: Plan, form: SimpleForm, edit rng: Rng) -> Draft? {
+pub fn scramble_for(chosen: Vector, plan: Plan, take form: SimpleForm, edit rng: Rng) -> Draft? {
   draft = try scramble(plan, try start_for(chosen, plan, form), edit rng)
   if prints_solution(draft.matrix.column(plan.columns), chosen) { none } else { draft }
 }
 
 // Gives a form the solution that these steps turn into the chosen one, and takes them. Returns none
 // if the right side won't do.
-pub fn draft_for(chosen: Vector, plan: Plan, form: SimpleForm, steps: [Step]) -> Draft? {
+pub fn draft_for(chosen: Vector, plan: Plan, take form: SimpleForm, steps: [Step]) -> Draft? {
   var draft = Draft.new(try start_for(try before_steps(chosen, steps), plan, form))
   for step in steps {
     if step is :rows(move) and not draft.make_move(move) { return none }
@@ -39,8 +39,8 @@ fn before_steps(chosen: Vector, steps: [Step]) -> Vector? {
   column.column(0)
 }
 
-// No step could change a right side of zeros, so one is turned down before any is taken.
-fn start_for(solution: Vector, plan: Plan, form: SimpleForm) -> SimpleForm? {
+// Steps leave a right side of zeros as it is, so that's turned down before they're taken.
+fn start_for(solution: Vector, plan: Plan, take form: SimpleForm) -> SimpleForm? {
   start = try form.solved_by(solution)
   if is_needlessly_zero(start.matrix.column(plan.columns), plan) { none } else { start }
 }

@@ -15,7 +15,7 @@ pub type Draft {
 }
   claim leads_to(@form.matrix, @steps, @matrix)
 
-pub fn Draft.new(form: SimpleForm) -> Draft {
+pub fn Draft.new(take form: SimpleForm) -> Draft {
   var vectors = form.answer.eigenspaces.flat_map(space => space.vectors)
   if form.needs_column_steps and form.solution is some(solution) { vectors.push(solution) }
   var carried = Matrix.zeros(form.matrix.rows.size, vectors.size)
@@ -23,7 +23,7 @@ pub fn Draft.new(form: SimpleForm) -> Draft {
     for row, entry in vector { carried.set(row, column, entry) }
   }
 
-  Draft { form, matrix: form.matrix, steps: [], carried }
+  Draft { matrix: form.matrix, form, steps: [], carried }
 }
 
 // Whether the matrix, and the vectors that its steps change, are within the limit.

@@ -37,8 +37,8 @@ pub fn Gauge.excess_after(self, draft: Draft, target: Size, source: Size, times:
   for at, entry in gaining {
     var after = entry + i128(times) * gained[at]
 
-    // A column step then takes `times` the target column from the source column. So where the row
-    // crosses that column, its entry changes twice, the second time by the row's new target entry.
+    // A column step then subtracts that multiple of the target column from the source column. So
+    // the entry in that column changes twice, the second time by the row's new target entry.
     if at == source and draft.form.needs_column_steps {
       after -= times * (gaining[target] + i128(times) * gained[target])
     }

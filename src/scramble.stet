@@ -17,9 +17,10 @@ const shrink_rounds = 64
 const most_wandering = 3
 
 // Returns none if this form couldn't be hidden within the limit, though another might be.
-pub fn scramble(plan: Plan, form: SimpleForm, edit rng: Rng) -> Draft? {
+pub fn scramble(plan: Plan, take form: SimpleForm, edit rng: Rng) -> Draft? {
+  opening = form.opening
   var trial = Trial.new(form, plan.max_entry)
-  is_hidden = form.opening.all(move => trial.make_move(move))
+  is_hidden = opening.all(move => trial.make_move(move))
     and shrink(edit trial, edit rng)
     and mix(edit trial, plan, edit rng)
     and shuffle(edit trial, plan, edit rng)
@@ -129,7 +130,7 @@ fn is_exposed(draft: Draft, row: Int, plan: Plan) -> Bool {
   is_reduced = not plan.is_invertible() and not draft.form.needs_column_steps
   is_reduced
     and plan.rank > 1
-    and draft.form.matrix.rows.any(reduced => is_multiple(reduced[..plan.columns], entries))
+    and draft.form.matrix.rows.any(reduced => is_multiple(entries, reduced[..plan.columns]))
 }
 
 // Adds a multiple of another row to this one, if it finds one that stays within the limit.

@@ -55,7 +55,7 @@ fn draw_right_side_last(chosen: Vector, plan: Plan, max_attempts: Size, edit rng
   while attempts.next_form(plan, edit rng) is some(form) {
     var trial = Trial.new(form, plan.max_entry, chosen)
     if scramble_toward(edit trial, plan, edit rng)
-        and draft_for(chosen, plan, form, trial.draft.steps) is some(draft) {
+        and draft_for(chosen, plan, trial.draft.form, trial.draft.steps) is some(draft) {
       attempts.keep(draft, plan)
     }
 

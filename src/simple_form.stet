@@ -30,7 +30,7 @@ pub fn SimpleForm.draw(plan: Plan, edit dice: Dice) -> SimpleForm? {
 }
 
 // Adds the right side that a solution gives. Returns none if that's too large for an Int.
-pub fn SimpleForm.solved_by(self, solution: Vector) -> SimpleForm? {
+pub fn SimpleForm.solved_by(take self, solution: Vector) -> SimpleForm? {
   var matrix = Matrix.zeros(@matrix.rows.size, @matrix.width + 1)
   for row, entries in @matrix.rows {
     for column, entry in entries { matrix.set(row, column, entry) }
@@ -41,7 +41,7 @@ pub fn SimpleForm.solved_by(self, solution: Vector) -> SimpleForm? {
 }
 
 // Picks a solution, and works the right side out from it. Returns none if that won't do.
-fn with_right_side(form: SimpleForm, plan: Plan, edit dice: Dice) -> SimpleForm? {
+fn with_right_side(take form: SimpleForm, plan: Plan, edit dice: Dice) -> SimpleForm? {
   // The free unknowns are usually 0. But with the eigenvalues 5 and 0, that makes the right side 5
   // times an eigenvector, which is past a limit of 9 as soon as the rows differ.
   uses_free = dice.is_unusual and plan.eigenvalues is not none

@@ -14,8 +14,9 @@ pub type Trial {
 }
 
 // With a chosen solution, the form has no right side yet, and the trial leaves room for one.
-pub fn Trial.new(form: SimpleForm, max_entry: Int, chosen: Vector? = none) -> Trial {
-  Trial { draft: Draft.new(form), gauge: Gauge.new(form.matrix, max_entry, chosen) }
+pub fn Trial.new(take form: SimpleForm, max_entry: Int, chosen: Vector? = none) -> Trial {
+  gauge = Gauge.new(form.matrix, max_entry, chosen)
+  Trial { draft: Draft.new(form), gauge }
 }
 
 pub fn Trial.into_draft(take self) -> Draft { take @draft }

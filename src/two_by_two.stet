@@ -46,13 +46,15 @@ pub fn pick_from_list(chosen: Vector, plan: Plan, edit rng: Rng) -> Draft? {
 fn all_pairs(chosen: Vector, plan: Plan) -> List<Pair> {
   equations = all_equations(chosen, plan.max_entry)
   (low, high) = determinant_range(plan)
+  is_singular = plan.rank == 1
+  diagonal_sum = plan.eigenvalues.map(values => values.sum())
   var pairs = List<Pair>()
   for first in equations {
     for second in equations {
       determinant = first.a * second.b - first.b * second.a
       if low <= determinant <= high
-          and (determinant == 0) == (plan.rank == 1)
-          and (plan.eigenvalues is not some(values) or first.a + second.b == values.sum())
+          and (determinant == 0) == is_singular
+          and (diagonal_sum is not some(sum) or first.a + second.b == sum)
           and hides_answer(first, second, chosen, plan) {
         pairs.push((first, second))
       }
