@@ -73,6 +73,12 @@ test "large requests that are just short of a long determinant draw what they al
     == "e26b24f6472fdebb6753779737f58f30089536dcee32758c1ee0098b9ed9c3fc"
 }
 
+test "a seed keeps its system for a determinant" {
+  system = draw_system(Request { ..three, determinant: 5 }, :exactly_one, seed: 1)
+  expect "{system}" == "5 x2 - x3 = 4\n-5 x1 + 8 x2 + 2 x3 = 0\n-5 x1 + 4 x2 + 3 x3 = -3"
+  expect system.solution == [2, 1, 1]
+}
+
 test "a seed keeps its listed 2 by 2 system, which takes one attempt" {
   request = Request { ..two, eigenvalues: [1, 5] }
   chosen: Vector = [3, -1]

@@ -33,6 +33,16 @@ test "a pivot that isn't 1 stays on the left" {
   expect "{worked.outcome}" == "2 x1 = 3 - x2\nx2 is free"
 }
 
+test "a system's working prints its start, each step and its conclusion" {
+  expect "{work_system(matrix_of([[4, 2, 6], [6, 3, 9]]))}".split_text("\n\n").list() == [
+    "4  2  6\n6  3  9",
+    "R1 -> R1 / 2\n2  1  3\n6  3  9",
+    "R2 -> R2 / 3\n2  1  3\n2  1  3",
+    "R2 -> R2 - R1\n2  1  3\n0  0  0",
+    "2 x1 = 3 - x2\nx2 is free",
+  ]
+}
+
 test "zero terms are left out, unless there are no others" {
   worked = work_system(matrix_of([[1, 0, 0, 0, 0], [0, 1, 0, 1, 0]]))
   expect "{worked.outcome}" == "x1 = 0\nx2 = -x4\nx3 is free\nx4 is free"
