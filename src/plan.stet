@@ -46,7 +46,7 @@ pub fn Plan.of(request: Request, solutions: Solutions? = none, chosen: Vector? =
 
   // A rank that fits the whole request fits each part of it, so no part is to blame.
   prove allows_rank(request, solutions, ranks.low) and allows_rank(request, none, ranks.low)
-  prove allows_rank(up_to_determinant(request), none, ranks.low)
+  prove allows_rank(up_to_determinant(request), none, ranks.low)  // Nor is the determinant.
   if eigenvalues is some(values) {
     if determinant is some(asked) and not product_of(values).sub_int(asked).is_zero() {
       fail :eigenvalues_against_determinant

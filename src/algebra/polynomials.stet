@@ -16,8 +16,6 @@ pub proof fn expansion_grows(before: [Int], roots: [Int], root: Int, after: [Int
     value_at(after, t) == product((roots + [root]).map(each => t - each))
   } by {
     leading_terms_multiply(before, root, after, t, before.size)
-    prove value_at(before, t)
-      == value_at(before[..before.size - 1], t) * t + before[before.size - 1]
 
     // So both sides have gained a factor of t - root.
     prove value_at(after, t) == value_at(before, t) * (t - root)

@@ -58,7 +58,6 @@ proof fn step_keeps_null(before: Grid, step: RowStep, after: Grid, x: [Int]) {
   require is_row_step(before, step, after)
   claim is_null(before, x) == is_null(after, x)
 
-  unfold is_row_step(before, step, after)
   match step {
     :swap(first, second) => {
       prove every row in 0..before.height {
@@ -104,7 +103,7 @@ pub proof fn determinant_after_row_step(before: Grid, step: RowStep, after: Grid
   unfold is_row_step(before, step, after)
   (was, now) = (before.transposed(), after.transposed())
   transposing_keeps_determinant(before)
-  transposing_keeps_determinant(after)
+  transposing_keeps_determinant(after)  // This carries the result back to the rows.
   match step {
     :swap(first, second) =>
       swapping_columns_negates(min(first, second), max(first, second), was, now)

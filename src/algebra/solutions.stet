@@ -81,7 +81,6 @@ pub proof fn solution_extends_to_null(augmented: Matrix, x: Fractions) {
       j => left.at(row, j) * item(x.numerators, j),
     )
     unfold row_times(whole, row, extended)
-    unfold row_times(left, row, x.numerators)
   }
 }
 

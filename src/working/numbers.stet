@@ -35,10 +35,7 @@ pub fn big_product(numbers: [Integer]) -> Integer {
   claim result.value() == product(values_of(numbers))
 
   var total = Integer.from_int(1)
-  for at, number in numbers {
-    proof product_grows(numbers[..at], number)
-    total = total.mul(number)
-  }
+  for number in numbers { total = total.mul(number) }
 
   total
 }
